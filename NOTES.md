@@ -1,0 +1,17 @@
+# Notes
+
+## Open questions
+- **Do equivalences chain?** SPEC.md calls variants "equal", so they do. Approving 斉 = 斎 and 斎 = 齋 also makes 斉 equal to 齋, though no clerk approved that pair. So a change can move names that hold a form linked to the pair, and withdrawing a pair changes no search while other pairs still link it.
+- **What is one character?** Here it's a code point, together with one variation selector or kana voicing mark if that comes next. So 葛 followed by U+E0100 is a form of its own, and so is ｶﾞ. Any other combining mark is a separate character, and one character can't be approved as equal to two.
+- **Should anything be equal without approval?** Here nothing is. Unicode normalization, character width, case and spaces are all left alone, since normalizing would equate forms such as U+FA19 and 神 without a clerk's say.
+
+## Rules that must always hold
+1. My name comes back exactly as it was written, whatever happens to the equivalences.
+2. My record is never merged with anyone else's, even if we have the same name.
+3. A search finds every name that differs from it only by approved variants, and no others.
+4. Exact spellings are listed before variant matches.
+5. After any change to the equivalences, searches give the same results as a freshly built index.
+6. A change moves only entries that contain a character that it affects.
+7. A preview shows exactly the names that the change would make indistinguishable, and changes nothing.
+
+## Other rules
