@@ -1,0 +1,54 @@
+// Splits text into the characters that a clerk can approve as variants.
+//
+// Registers write many forms of a kanji as a code point and a variation selector, and some systems
+// write a voiced kana as a code point and a voicing mark. Each of those pairs is one character.
+
+const code_point_bits = 21
+
+// Every character's code is less than this.
+pub const code_limit = 1 << (2 * code_point_bits)
+
+// The code has the first code point in its low bits, and the mark above that, or 0 for no mark.
+pub type Character { pub readonly code: Int } where 0 <= code < code_limit
+
+// Returns none unless the text is exactly one character.
+pub fn Character.parse(text: Str) -> Character? {
+  var reader = characters(text)
+  character = try reader.next()
+  if reader.next() is none { character } else { none }
+}
+
+pub fn Character.spelling(self) -> Text {
+  base = code_point(@code % (1 << code_point_bits))
+  mark = @code >> code_point_bits
+  if mark == 0 { "{base}" } else { "{base}{code_point(mark)}" }
+}
+
+fn code_point(number: Int) -> Char {
+  Char.of(u32(number)) else panic("a Character is made of code points")
+}
+
+table is_mark(point: Char) -> Bool {
+  '\u{3099}'..='\u{309a}'   => true  // combining voicing marks
+  '\u{fe00}'..='\u{fe0f}'   => true  // standardized variation selectors
+  '\u{ff9e}'..='\u{ff9f}'   => true  // half-width voicing marks
+  '\u{e0100}'..='\u{e01ef}' => true  // ideographic variation selectors
+  else                      => false
+}
+
+pub type Characters { text: Str, at: Size }
+
+pub fn characters(text: Str) -> Characters { Characters { text, at: 0 } }
+
+pub Characters is Iterator {
+  fn next(edit self) -> Character? {
+    (base, base_size) = try @text.bytes.decode_char(@at)
+    @at += base_size
+    if @text.bytes.decode_char(@at) is some((mark, mark_size)) and is_mark(mark) {
+      @at += mark_size
+      return Character { code: Int(base) + (Int(mark) << code_point_bits) }
+    }
+
+    Character { code: Int(base) }
+  }
+}
