@@ -2,14 +2,25 @@
 
 pub module
 
+import ./src/equivalences { Equivalences }
+import ./src/hash_table { HashTable }
 import ./src/names { Names }
+import ./src/standardized
 
 pub type RecordId = names.RecordId
 pub type Full = names.Full
 
-pub type NameIndex { names: Names }
+// A record that a search found. The name is borrowed from the index.
+pub data Match { id: RecordId, name: Str, is_exact: Bool }
 
-pub fn NameIndex.new() -> NameIndex { NameIndex { names: Names.new() } }
+// Each record is filed in `table` under the hash of its name by the current equivalences.
+pub type NameIndex { seed: u64, names: Names, equivalences: Equivalences, table: HashTable }
+
+// The seed never changes a result. If the public can choose the names, pass a random one, so that
+// nobody can work out beforehand which names would collide and slow the index down.
+pub fn NameIndex.new(seed: u64 = 0) -> NameIndex {
+  NameIndex { seed, names: Names.new(), equivalences: Equivalences.new(), table: HashTable.new() }
+}
 
 // Returns the number of records.
 pub fn NameIndex.size(self) -> Int { @names.size() }
@@ -26,5 +37,42 @@ pub fn NameIndex.add(edit self, name: Str) -> RecordId fails Full {
     every other: RecordId { other == result or @name(other) == (old self).name(other) }
   }
 
-  @names.add(name)
+  id = @names.add(name)
+  @table.insert(id, @hash(name))
+  id
+}
+
+// Finds the records whose whole name equals the query, apart from approved variants. Exact
+// spellings come first, and each kind is in the order that it was added.
+pub fn NameIndex.search(self, query: Str) -> List<Match> {
+  from self
+  claim every found in result { @name(found.id) == found.name }
+  claim every found in result { found.is_exact == (found.name == query) }
+  claim every at in 1..result.size { result[at - 1].is_exact or not result[at].is_exact }
+
+  var matches = List<Match>()
+  @table.each(@hash(query), id => {
+    name = @filed_name(id)
+    is_exact = name == query
+    if is_exact
+        or standardized.are_equal(name, query, character => @equivalences.standard(character)) {
+      matches.push(Match { id, name, is_exact })
+    }
+  })
+
+  matches.sort_by_int(rank)
+  matches
+}
+
+// An id has 32 bits, so every exact spelling ranks before every variant.
+fn rank(found: Match) -> Int {
+  Int(found.id) + if found.is_exact { 0 } else { 1 << 32 }
+}
+
+fn NameIndex.hash(self, name: Str) -> u32 {
+  standardized.hash(name, @seed, character => @equivalences.standard(character))
+}
+
+fn NameIndex.filed_name(self, id: RecordId) -> Str {
+  @names.get(id) else panic("every record in the hash table has a name")
 }

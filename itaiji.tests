@@ -15,3 +15,33 @@ test "two people with one name have a record each" {
   index = index_of(["高橋一", "高橋一"])
   expect index.size() == 2 and index.name(0) == "高橋一" and index.name(1) == "高橋一"
 }
+
+fn NameIndex.found_ids(self, query: Str) -> List<RecordId> { @search(query).map(found => found.id) }
+
+test "a search finds whole names, in the order that they were added" {
+  index = index_of(["高橋一", "高橋", "高橋一郎", "", "高橋一"])
+  expect index.search("高橋") == [Match { id: 1, name: "高橋", is_exact: true }]
+  expect index.found_ids("高橋一") == [0, 4] and index.found_ids("") == [3]
+  expect index.found_ids("高") == []
+}
+
+test "nothing is equal without approval" {
+  spellings = ["神", "\u{fa19}", "神\u{fe00}", "ガ", "カ\u{3099}", "ｶﾞ", "A", "a", "A ", "Ａ"]
+  index = index_of(spellings)
+  for number, name in spellings { expect index.found_ids(name) == [RecordId(number)] }
+}
+
+// Returns two names that start with the prefix and have the same hash.
+fn colliding_names(index: NameIndex, prefix: Str) -> (Text, Text) {
+  var seen = Map<u32, Text>()
+  loop {
+    name = "{prefix}{seen.size}"
+    if seen.put(index.hash(name), name) is some(earlier) { return (earlier, name) }
+  }
+}
+
+test "a search tells apart names whose hashes collide" {
+  (first, second) = colliding_names(NameIndex.new(), "高")
+  index = index_of([first, second])
+  expect index.found_ids(first) == [0] and index.found_ids(second) == [1]
+}
