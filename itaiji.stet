@@ -2,24 +2,43 @@
 
 pub module
 
-import ./src/equivalences { Equivalences }
+import ./src/equivalences { Equivalences, Plan, Regrouping }
 import ./src/hash_table { HashTable }
 import ./src/names { Names }
+import ./src/occurrences { Occurrences }
 import ./src/standardized
 
 pub type RecordId = names.RecordId
 pub type Full = names.Full
+pub type Change = equivalences.Change
+pub type Refusal = equivalences.Refusal
+
+// `rehashed` counts the records that a change moves. `still_equal` means that its two characters
+// are equal both before and after it, as when other pairs still link a pair that's withdrawn.
+pub type Effect = rehashed(Size) | still_equal
 
 // A record that a search found. The name is borrowed from the index.
 pub data Match { id: RecordId, name: Str, is_exact: Bool }
 
 // Each record is filed in `table` under the hash of its name by the current equivalences.
-pub type NameIndex { seed: u64, names: Names, equivalences: Equivalences, table: HashTable }
+pub type NameIndex {
+  seed: u64,
+  names: Names,
+  equivalences: Equivalences,
+  table: HashTable,
+  occurrences: Occurrences,
+}
 
 // The seed never changes a result. If the public can choose the names, pass a random one, so that
 // nobody can work out beforehand which names would collide and slow the index down.
 pub fn NameIndex.new(seed: u64 = 0) -> NameIndex {
-  NameIndex { seed, names: Names.new(), equivalences: Equivalences.new(), table: HashTable.new() }
+  NameIndex {
+    seed,
+    names: Names.new(),
+    equivalences: Equivalences.new(),
+    table: HashTable.new(),
+    occurrences: Occurrences.new(),
+  }
 }
 
 // Returns the number of records.
@@ -39,6 +58,7 @@ pub fn NameIndex.add(edit self, name: Str) -> RecordId fails Full {
 
   id = @names.add(name)
   @table.insert(id, @hash(name))
+  @occurrences.add(id, name)
   id
 }
 
@@ -67,6 +87,39 @@ pub fn NameIndex.search(self, query: Str) -> List<Match> {
 // An id has 32 bits, so every exact spelling ranks before every variant.
 fn rank(found: Match) -> Int {
   Int(found.id) + if found.is_exact { 0 } else { 1 << 32 }
+}
+
+// Returns each approved pair once, in order of code points.
+pub fn NameIndex.approved_pairs(self) -> List<(Text, Text)> { @equivalences.pairs() }
+
+// Approves or withdraws a pair of variants, and rehashes only the records that it affects.
+pub fn NameIndex.apply(edit self, change: Change) -> Effect fails Refusal {
+  claim if fails { identical(self, old self) }
+  claim every id: RecordId { @name(id) == (old self).name(id) }
+
+  plan = @plan(change)
+  @equivalences.apply(plan)
+  regrouping = plan.regrouping else return :still_equal
+  affected = @affected_by(regrouping)
+  for id in affected {
+    @table.remove(id)
+    @table.insert(id, @hash(@filed_name(id)))
+  }
+
+  :rehashed(affected.size)
+}
+
+fn NameIndex.plan(self, change: Change) -> Plan fails Refusal {
+  @equivalences.plan(change, character => @occurrences.count(character))
+}
+
+// Returns the records that contain any of the regrouped characters, once each and in order.
+fn NameIndex.affected_by(self, regrouping: Regrouping) -> List<RecordId> {
+  var ids = List<RecordId>()
+  for character in regrouping.characters { @occurrences.each(character, id => ids.push(id)) }
+  ids.sort_by_int(id => Int(id))
+  ids.dedup()
+  ids
 }
 
 fn NameIndex.hash(self, name: Str) -> u32 {

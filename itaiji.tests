@@ -45,3 +45,26 @@ test "a search tells apart names whose hashes collide" {
   index = index_of([first, second])
   expect index.found_ids(first) == [0] and index.found_ids(second) == [1]
 }
+
+test "exact spellings come before variants that were added earlier" {
+  var index = index_of(["髙橋", "高橋", "髙橋", "高橋"])
+  _ = index.apply(:approve("高", "髙"))
+  expect index.found_ids("高橋") == [1, 3, 0, 2] and index.found_ids("髙橋") == [0, 2, 1, 3]
+  expect index.search("高橋")[2] == Match { id: 0, name: "髙橋", is_exact: false }
+}
+
+test "variants can differ in how many bytes and code points they take" {
+  (usual, variant) = each(("吉", "𠮷"), ("葛", "葛\u{e0100}"), ("ガ", "ｶﾞ"), ("A", "Ａ"))
+  var index = index_of(["{variant}田"])
+  _ = index.apply(:approve(usual, variant))
+  expect index.found_ids("{usual}田") == [0]
+  _ = index.apply(:withdraw(usual, variant))
+  expect index.found_ids("{usual}田") == []
+}
+
+test "a change moves only the names with the rarer form, once each" {
+  var index = index_of(["高橋", "高田", "高木", "髙橋髙志", "山田"])
+  expect index.apply(:approve("髙", "高")) == :rehashed(1)
+  expect index.apply(:approve("髙", "高")) == :still_equal
+  expect index.apply(:withdraw("髙", "高")) == :rehashed(1)
+}

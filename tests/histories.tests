@@ -1,0 +1,84 @@
+// Runs the index and the plain model through the same histories.
+
+import itaiji { Change, Effect, NameIndex }
+import random
+import ./model { Form, Model, Name, spell, spellings }
+
+data Both { index: NameIndex, model: Model = Model {} }
+
+fn Both.add(edit self, name: Name) {
+  id = @index.add(spell(name))
+  expect @model.names.put(id, name) is none
+}
+
+fn Both.toggle(edit self, first: Form, second: Form) {
+  change: Change = if @model.is_approved(first, second) {
+    :withdraw(spellings[first], spellings[second])
+  } else {
+    :approve(spellings[first], spellings[second])
+  }
+
+  before = @model
+  @model.toggle(first, second)
+  apart = if change is :approve(_, _) { before } else { @model }
+
+  effect = @index.apply(change)
+  if apart.are_equal([first], [second]) {
+    expect effect == :still_equal
+  } else {
+    expect [first, second].any(side => effect == Effect.rehashed(apart.count_containing(side)))
+  }
+}
+
+// Builds an index whose records never move, since its pairs are all approved before it has any.
+fn Both.fresh_index(self) -> NameIndex {
+  var fresh = NameIndex.new()
+  for (first, second) in @model.pairs {
+    _ = fresh.apply(:approve(spellings[first], spellings[second]))
+  }
+
+  for _, name in @model.names { _ = fresh.add(spell(name)) }
+  fresh
+}
+
+fn Both.expect_agreement(self, queries: [Name]) {
+  fresh = @fresh_index()
+  expect @index.size() == @model.names.size
+  expect @index.approved_pairs() == fresh.approved_pairs()
+  for id, name in @model.names { expect @index.name(id) == spell(name) }
+  for query in queries {
+    matches = @index.search(spell(query))
+    expect matches.map(found => found.id) == @model.search(query)
+    expect matches == fresh.search(spell(query))
+  }
+}
+
+fn random_name(edit rng: random.Rng) -> Name {
+  List.filled_by(rng.below(4), _ => Form(rng.below(spellings.size)))
+}
+
+test "after each step, searches agree with the model and with a fresh index" (seed: u64) {
+  var both = Both { index: NameIndex.new(seed) }, rng = random.new(seed)
+  for _ in 0..40 {
+    if rng.below(2) == 0 {
+      both.add(random_name(edit rng))
+    } else {
+      first = rng.below(spellings.size)
+      both.toggle(first, (first + 1 + rng.below(spellings.size - 1)) % spellings.size)
+    }
+
+    both.expect_agreement(both.model.names.values() + [random_name(edit rng)])
+  }
+}
+
+test "every history of four changes among four forms agrees too" {
+  names = List.filled_by(16, number => [Form(number / 4), Form(number % 4)].list())
+  var both = Both { index: NameIndex.new() }
+  for name in names { both.add(name) }
+  for _ in 0..4 {
+    (first, second) = each((0, 1), (2, 0), (0, 3), (1, 2), (3, 1), (2, 3))
+    both.toggle(first, second)
+  }
+
+  both.expect_agreement(names)
+}

@@ -1,0 +1,56 @@
+// A plain version of the index, written from SPEC.md. It has no hashes, tables or standard forms,
+// and its names are already split into characters.
+
+import itaiji { RecordId }
+
+pub type Form = Int where 0 <= it < 6
+pub type Name = List<Form>
+
+// These take from one to seven bytes, and one is a prefix of another.
+pub const spellings: List<Text> = ["辺", "邊", "邉", "邉\u{e0100}", "𠮷", "a"]
+
+pub fn spell(name: [Form]) -> Text { name.map(form => spellings[form]).join("") }
+
+pub data Model { names: Map<RecordId, Name> = Map(), pairs: Set<(Form, Form)> = Set() }
+
+pub fn Model.is_approved(self, first: Form, second: Form) -> Bool { @pairs.has((first, second)) }
+
+// Withdraws a pair that's approved, or approves one that isn't.
+pub fn Model.toggle(edit self, first: Form, second: Form) {
+  for pair in [(first, second), (second, first)] {
+    if not @pairs.add(pair) { @pairs.swap_remove(pair) }
+  }
+}
+
+pub fn Model.equal_forms(self, form: Form) -> List<Form> {
+  var forms: List<Form> = [form], previous_size = 0
+  while forms.size > previous_size {
+    previous_size = forms.size
+    for (first, second) in @pairs {
+      if forms.has(first) { forms.push_unique(second) }
+    }
+  }
+
+  forms
+}
+
+pub fn Model.are_equal(self, first: [Form], second: [Form]) -> Bool {
+  if first.size != second.size { return false }
+  for at, form in first {
+    if not @equal_forms(form).has(second[at]) { return false }
+  }
+
+  true
+}
+
+pub fn Model.search(self, query: [Form]) -> List<RecordId> {
+  exact = @names.filter((_, name) => name == query)
+  variants = @names.filter((_, name) => name != query and @are_equal(name, query))
+  exact.keys() + variants.keys()
+}
+
+// Counts the names that contain the form, or one that's equal to it.
+pub fn Model.count_containing(self, form: Form) -> Int {
+  forms = @equal_forms(form)
+  @names.count((_, name) => name.any(used => forms.has(used)))
+}
