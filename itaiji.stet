@@ -2,7 +2,10 @@
 
 pub module
 
-import ./src/equivalences { Equivalences, Plan, Regrouping }
+part preview
+
+import ./src/characters { Character, characters }
+import ./src/equivalences { Equivalences, Plan, Regrouping, Standard }
 import ./src/hash_table { HashTable }
 import ./src/names { Names }
 import ./src/occurrences { Occurrences }
@@ -117,6 +120,11 @@ fn NameIndex.plan(self, change: Change) -> Plan fails Refusal {
 fn NameIndex.affected_by(self, regrouping: Regrouping) -> List<RecordId> {
   var ids = List<RecordId>()
   for character in regrouping.characters { @occurrences.each(character, id => ids.push(id)) }
+  in_order(ids)
+}
+
+// Sorts the ids, and drops any repeats.
+fn in_order(take ids: List<RecordId>) -> List<RecordId> {
   ids.sort_by_int(id => Int(id))
   ids.dedup()
   ids

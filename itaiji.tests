@@ -68,3 +68,53 @@ test "a change moves only the names with the rarer form, once each" {
   expect index.apply(:approve("髙", "高")) == :still_equal
   expect index.apply(:withdraw("髙", "高")) == :rehashed(1)
 }
+
+// Writes each overlap as its record numbers, with a bar between its groups.
+fn NameIndex.previewed(self, change: Change) -> List<Text> {
+  @preview(change).overlaps.map(overlap => {
+    overlap.groups.map(group => group.map(record => "{record.id}").join(" ")).join(" | ")
+  })
+}
+
+test "a preview shows the names that would join, and not those that are equal already" {
+  var index = index_of(["高橋", "髙田", "髙橋", "髙田", "高橋", "高木"])
+  expect index.previewed(:approve("高", "髙")) == ["0 4 | 2"]
+  expect index.found_ids("高橋") == [0, 4] and index.approved_pairs() == []
+
+  _ = index.apply(:approve("高", "髙"))
+  expect index.previewed(:approve("高", "髙")) == []
+  expect index.previewed(:withdraw("高", "髙")) == ["0 4 | 2"]
+}
+
+test "a preview follows chains to names that have neither character of the pair" {
+  var index = index_of(["齊藤", "齋藤"])
+  _ = index.apply(:approve("斉", "齊"))
+  _ = index.apply(:approve("斎", "齋"))
+  expect index.previewed(:approve("斉", "斎")) == ["0 | 1"]
+}
+
+test "a preview finds two names that would both move" {
+  expect index_of(["高橋髙志", "髙橋高志"]).previewed(:approve("高", "髙")) == ["0 | 1"]
+}
+
+test "a preview isn't misled by names whose hashes would collide" {
+  (first, second) = colliding_names(NameIndex.new(), "高")
+  var index = index_of([first, second.replace("高", "髙"), "高田"])
+  expect index.previewed(:approve("高", "髙")) == []
+
+  _ = index.apply(:approve("高", "髙"))
+  expect index.hash(index.filed_name(0)) == index.hash(index.filed_name(1))
+  expect index.previewed(:withdraw("高", "髙")) == []
+}
+
+test "a preview refuses what a change would, and says why" {
+  (change, message) = each(
+    (Change.approve("高橋", "髙"), "\"高橋\" isn't exactly one character"),
+    (Change.approve("高", "高"), "a character can't be a variant of itself"),
+    (Change.withdraw("高", "髙"), "that pair isn't on the list of approved variants"),
+  )
+
+  var index = NameIndex.new()
+  expect ("{index.preview(change).effect}" catch refusal { "{refusal}" }) == message
+  expect ("{index.apply(change)}" catch refusal { "{refusal}" }) == message
+}

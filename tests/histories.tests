@@ -1,8 +1,8 @@
 // Runs the index and the plain model through the same histories.
 
-import itaiji { Change, Effect, NameIndex }
+import itaiji { Change, Effect, NameIndex, Preview }
 import random
-import ./model { Form, Model, Name, spell, spellings }
+import ./model { Form, Model, Name, overlaps, spell, spellings }
 
 data Both { index: NameIndex, model: Model = Model {} }
 
@@ -20,9 +20,11 @@ fn Both.toggle(edit self, first: Form, second: Form) {
 
   before = @model
   @model.toggle(first, second)
-  apart = if change is :approve(_, _) { before } else { @model }
+  (joined, apart) = if change is :approve(_, _) { (@model, before) } else { (before, @model) }
 
+  preview = @index.preview(change)
   effect = @index.apply(change)
+  expect preview == Preview { effect, overlaps: overlaps(joined, apart) }
   if apart.are_equal([first], [second]) {
     expect effect == :still_equal
   } else {

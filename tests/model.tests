@@ -1,7 +1,7 @@
 // A plain version of the index, written from SPEC.md. It has no hashes, tables or standard forms,
 // and its names are already split into characters.
 
-import itaiji { RecordId }
+import itaiji { Overlap, Record, RecordId }
 
 pub type Form = Int where 0 <= it < 6
 pub type Name = List<Form>
@@ -53,4 +53,28 @@ pub fn Model.search(self, query: [Form]) -> List<RecordId> {
 pub fn Model.count_containing(self, form: Form) -> Int {
   forms = @equal_forms(form)
   @names.count((_, name) => name.any(used => forms.has(used)))
+}
+
+// Gathers the records whose names are equal, by comparing each with the groups so far.
+fn Model.groups(self, ids: [RecordId]) -> List<List<RecordId>> {
+  var groups = List<List<RecordId>>()
+  for id in ids {
+    match groups.find_where(group => @are_equal(@names[group[0]], @names[id])) {
+      some(at) => groups[at].push(id)
+      none => groups.push([id])
+    }
+  }
+
+  groups
+}
+
+fn Model.records(self, ids: [RecordId]) -> List<Record> {
+  ids.map(id => Record { id, name: spell(@names[id]) })
+}
+
+// Lists the names that are equal in one model and not in the other.
+pub fn overlaps(joined: Model, apart: Model) -> List<Overlap> {
+  joined.groups(joined.names.keys())
+    .map(equal => Overlap { groups: apart.groups(equal).map(ids => apart.records(ids)) })
+    .filter(overlap => overlap.groups.size > 1)
 }
