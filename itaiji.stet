@@ -45,15 +45,22 @@ pub fn NameIndex.new(seed: u64 = 0) -> NameIndex {
 }
 
 // Returns the number of records.
-pub fn NameIndex.size(self) -> Int { @names.size() }
+pub fn NameIndex.size(self) -> Size { @names.size }
 
-// Returns a record's name exactly as it was added.
+// Counts the ids that have been given out, including those of removed records.
+pub spec fn NameIndex.ids_used(self) -> Int { @names.ids_used() }
+
+// Returns a record's name exactly as it was added, or none if there's no such record.
 pub fn NameIndex.name(self, id: RecordId) -> Str? { @names.get(id) }
 
 // Adds a new record, even if another has the same name.
 pub fn NameIndex.add(edit self, name: Str) -> RecordId fails Full {
-  claim fails == ((old self).size() >= 0xffff_ffff)
+  claim fails == ((old self).ids_used() >= 0xffff_ffff)
   claim if fails { identical(self, old self) }
+  claim if succeeds {
+    Int(result) == (old self).ids_used() and @ids_used() == Int(result) + 1
+  }
+
   claim if succeeds { (old self).name(result) is none and @name(result) == name }
   claim if succeeds {
     every other: RecordId { other == result or @name(other) == (old self).name(other) }
@@ -63,6 +70,18 @@ pub fn NameIndex.add(edit self, name: Str) -> RecordId fails Full {
   @table.insert(id, @hash(name))
   @occurrences.add(id, name)
   id
+}
+
+// Removes one record, or returns false if there's no such record. Its id is never used again, and
+// its memory isn't freed until the index is.
+pub fn NameIndex.remove(edit self, id: RecordId) -> Bool {
+  claim result == ((old self).name(id) is not none)
+  claim @name(id) is none and @ids_used() == (old self).ids_used()
+  claim every other: RecordId { other == id or @name(other) == (old self).name(other) }
+
+  if not @names.remove(id) { return false }
+  @table.remove(id)
+  true
 }
 
 // Finds the records whose whole name equals the query, apart from approved variants. Exact
@@ -99,6 +118,7 @@ pub fn NameIndex.approved_pairs(self) -> List<(Text, Text)> { @equivalences.pair
 pub fn NameIndex.apply(edit self, change: Change) -> Effect fails Refusal {
   claim if fails { identical(self, old self) }
   claim every id: RecordId { @name(id) == (old self).name(id) }
+  claim @ids_used() == (old self).ids_used()
 
   plan = @plan(change)
   @equivalences.apply(plan)
@@ -119,7 +139,11 @@ fn NameIndex.plan(self, change: Change) -> Plan fails Refusal {
 // Returns the records that contain any of the regrouped characters, once each and in order.
 fn NameIndex.affected_by(self, regrouping: Regrouping) -> List<RecordId> {
   var ids = List<RecordId>()
-  for character in regrouping.characters { @occurrences.each(character, id => ids.push(id)) }
+  for character in regrouping.characters {
+    // A removed record stays listed under its characters.
+    @occurrences.each(character, id => if @names.has(id) { ids.push(id) })
+  }
+
   in_order(ids)
 }
 

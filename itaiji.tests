@@ -118,3 +118,11 @@ test "a preview refuses what a change would, and says why" {
   expect ("{index.preview(change).effect}" catch refusal { "{refusal}" }) == message
   expect ("{index.apply(change)}" catch refusal { "{refusal}" }) == message
 }
+
+test "a removed record leaves its namesake alone, and no change brings it back" {
+  var index = index_of(["髙橋", "髙橋", "高橋", "高田", "高木"])
+  expect index.remove(0) and not index.remove(0) and not index.remove(0xffff_ffff)
+  expect index.previewed(:approve("高", "髙")) == ["1 | 2"]
+  expect index.apply(:approve("高", "髙")) == :rehashed(1)
+  expect index.found_ids("髙橋") == [1, 2] and index.add("髙橋") == 5
+}

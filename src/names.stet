@@ -13,24 +13,47 @@ pub Full is Shown {
   fn text(self) -> Text { "the name index has no record ids left" }
 }
 
-// A record's name runs from its own offset to the next one.
-pub type Names { text: Text, offsets: List<Size> }
-  claim @offsets.last() == @text.size
-  claim every offset in @offsets { offset <= @text.size }
+data Span { start: Size, end: Size }
 
-pub fn Names.new() -> Names { Names { text: "", offsets: [0] } }
+// The spans are indexed by record id, and a removed record has none.
+pub type Names { text: Text, spans: List<Span?>, pub readonly size: Size }
+  claim @size == @spans.count(span => span is not none)
+  claim every entry in @spans {
+    if entry is some(span) { span.is_within(@text) }
+  }
 
-pub fn Names.size(self) -> Int { @offsets.size - 1 }
+spec fn Span.is_within(self, text: Str) -> Bool {
+  @start <= @end <= text.size and text.is_boundary(@start) and text.is_boundary(@end)
+}
+
+pub fn Names.new() -> Names { Names { text: "", spans: [], size: 0 } }
+
+// Counts the ids that have been given out, including those of removed records.
+pub spec fn Names.ids_used(self) -> Int { @spans.size }
+
+pub fn Names.has(self, id: RecordId) -> Bool { @spans.get(Int(id)) is some(some(_)) }
 
 pub fn Names.get(self, id: RecordId) -> Str? {
-  end = try @offsets.get(Int(id) + 1)
-  @text[@offsets[Int(id)]..end]
+  claim never panics
+
+  some(some(span)) = @spans.get(Int(id)) else return none
+  @text[span.start..span.end]
 }
 
 pub fn Names.add(edit self, name: Str) -> RecordId fails Full {
-  if @size() >= Int(no_record) { fail Full {} }
-  id = RecordId(@size())
+  if @spans.size >= Int(no_record) { fail Full {} }
+  id = RecordId(@spans.size)
+  start = @text.size
   @text.add(name)
-  @offsets.push(@text.size)
+  @spans.push(Span { start, end: @text.size })
+  @size += 1
   id
+}
+
+// Returns false if there's no such record.
+pub fn Names.remove(edit self, id: RecordId) -> Bool {
+  if not @has(id) { return false }
+  @spans[Int(id)] = none
+  @size -= 1
+  true
 }

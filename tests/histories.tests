@@ -1,6 +1,6 @@
 // Runs the index and the plain model through the same histories.
 
-import itaiji { Change, Effect, NameIndex, Preview }
+import itaiji { Change, Effect, Match, NameIndex, Preview, RecordId }
 import random
 import ./model { Form, Model, Name, overlaps, spell, spellings }
 
@@ -9,6 +9,11 @@ data Both { index: NameIndex, model: Model = Model {} }
 fn Both.add(edit self, name: Name) {
   id = @index.add(spell(name))
   expect @model.names.put(id, name) is none
+}
+
+fn Both.remove(edit self, id: RecordId) {
+  expect @index.remove(id) == @model.names.has(id)
+  @model.names.retain((other, _) => other != id)
 }
 
 fn Both.toggle(edit self, first: Form, second: Form) {
@@ -48,10 +53,14 @@ fn Both.expect_agreement(self, queries: [Name]) {
   expect @index.size() == @model.names.size
   expect @index.approved_pairs() == fresh.approved_pairs()
   for id, name in @model.names { expect @index.name(id) == spell(name) }
+
+  // The fresh index has no gaps in its ids where records were removed.
+  ids = @model.names.keys()
   for query in queries {
     matches = @index.search(spell(query))
     expect matches.map(found => found.id) == @model.search(query)
-    expect matches == fresh.search(spell(query))
+    expect matches
+      == fresh.search(spell(query)).map(found => Match { ..found, id: ids[Int(found.id)] })
   }
 }
 
@@ -61,12 +70,14 @@ fn random_name(edit rng: random.Rng) -> Name {
 
 test "after each step, searches agree with the model and with a fresh index" (seed: u64) {
   var both = Both { index: NameIndex.new(seed) }, rng = random.new(seed)
-  for _ in 0..40 {
-    if rng.below(2) == 0 {
-      both.add(random_name(edit rng))
-    } else {
-      first = rng.below(spellings.size)
-      both.toggle(first, (first + 1 + rng.below(spellings.size - 1)) % spellings.size)
+  for _ in 0..50 {
+    match rng.below(5) {
+      0 => both.remove(RecordId(rng.below(20)))
+      1 | 2 => both.add(random_name(edit rng))
+      else => {
+        first = rng.below(spellings.size)
+        both.toggle(first, (first + 1 + rng.below(spellings.size - 1)) % spellings.size)
+      }
     }
 
     both.expect_agreement(both.model.names.values() + [random_name(edit rng)])
