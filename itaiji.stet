@@ -6,7 +6,7 @@ part preview
 
 import ./src/characters { Character, characters }
 import ./src/equivalences { Equivalences, Plan, Regrouping, Standard }
-import ./src/hash_table { HashTable }
+import ./src/hash_table { HashTable, Hashed }
 import ./src/names { Names }
 import ./src/occurrences { Occurrences }
 import ./src/standardized
@@ -124,11 +124,7 @@ pub fn NameIndex.apply(edit self, change: Change) -> Effect fails Refusal {
   @equivalences.apply(plan)
   regrouping = plan.regrouping else return :still_equal
   affected = @affected_by(regrouping)
-  for id in affected {
-    @table.remove(id)
-    @table.insert(id, @hash(@filed_name(id)))
-  }
-
+  @table.move_all(affected.map(id => Hashed { id, hash: @hash(@filed_name(id)) }))
   :rehashed(affected.size)
 }
 

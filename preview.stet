@@ -23,7 +23,7 @@ pub fn NameIndex.preview(self, change: Change) -> Preview fails Refusal {
 
   // Every overlap has an affected record. Its others are affected too, or else they keep their hash
   // and so are in the table under it now.
-  var affected = @affected_by(regrouping).map(id => Hashed { hash: joined.hash(id), id })
+  var affected = @affected_by(regrouping).map(id => Hashed { id, hash: joined.hash(id) })
   affected.sort_by_int(record => record.hash)
 
   var overlaps = List<Overlap>()
@@ -36,8 +36,6 @@ pub fn NameIndex.preview(self, change: Change) -> Preview fails Refusal {
   overlaps.sort_by(overlap => overlap.groups[0][0].id)
   Preview { effect: :rehashed(affected.size), overlaps }
 }
-
-data Hashed { hash: u32, id: RecordId }
 
 // The candidates share a hash, which may be by chance, so they're grouped by their whole names.
 fn overlaps_among(candidates: [RecordId], joined: View, apart: View) -> List<Overlap> {

@@ -9,6 +9,11 @@ import ./names { RecordId, no_record }
 
 const first_capacity = 8
 
+// How many records ahead a batch starts to load memory.
+const prefetch_distance = 8
+
+pub data Hashed { id: RecordId, hash: u32 }
+
 data Slot { hash: u32, first: RecordId }
 data Link { hash: u32, previous: RecordId, next: RecordId }
 
@@ -57,13 +62,27 @@ pub fn HashTable.remove(edit self, id: RecordId) {
   }
 }
 
+// Files records under their new hashes. Most of the time goes on cache misses, so it overlaps them.
+pub fn HashTable.move_all(edit self, records: [Hashed]) {
+  for at, record in records {
+    if records.get(at + 2 * prefetch_distance) is some(later) { @links.prefetch(Int(later.id)) }
+    if records.get(at + prefetch_distance) is some(soon) {
+      @slots.prefetch(home(@slots, @links[Int(soon.id)].hash))
+      @slots.prefetch(home(@slots, soon.hash))
+    }
+
+    @remove(record.id)
+    @insert(record.id, record.hash)
+  }
+}
+
 // Empties a slot, and shifts back any later ones whose probes passed over it. That leaves no
 // tombstones, so searches don't slow down as changes pile up.
 fn HashTable.vacate(edit self, vacated: Int) {
   mask = @slots.size - 1
   var gap = vacated, at = (vacated + 1) & mask
   while @slots[at].first != no_record {
-    distance_from_home = (at - Int(@slots[at].hash)) & mask
+    distance_from_home = (at - home(@slots, @slots[at].hash)) & mask
     if distance_from_home >= ((at - gap) & mask) {
       @slots[gap] = @slots[at]
       gap = at
@@ -88,7 +107,10 @@ fn HashTable.grow(edit self) {
 // Returns the position of the hash's slot, or else of the empty slot where it belongs.
 fn probe(slots: [Slot], hash: u32) -> Int {
   mask = slots.size - 1
-  var at = Int(hash) & mask
+  var at = home(slots, hash)
   while slots[at].first != no_record and slots[at].hash != hash { at = (at + 1) & mask }
   at
 }
+
+// Returns the position at which a hash's probe starts.
+fn home(slots: [Slot], hash: u32) -> Int { Int(hash) & (slots.size - 1) }
