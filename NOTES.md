@@ -15,3 +15,8 @@
 7. A preview shows exactly the names that the change would make indistinguishable, and changes nothing.
 
 ## Other rules
+- A pair is the same either way round. Approving it again changes nothing, and one withdrawal removes it.
+- A change is refused if either side isn't exactly one character, if both are the same, or if it withdraws a pair that wasn't itself approved, even one that other pairs link.
+- Any text is a name, including an empty one.
+- A preview leaves out records that merely share a name. It lists them only where the change joins them to, or parts them from, some other record.
+- The less used class is the one whose characters have been in fewer records, counting a record once for each such character, and counting removed records too. In a tie, the class of the pair's second character moves. This affects the count in `:rehashed`, and never a search.

@@ -1,2 +1,69 @@
 # itaiji
-A name index that treats approved character variants (*itaiji*, 異体字) as equal.
+A name index that treats approved character variants (*itaiji*, 異体字) as equal, so that a search for 高橋 can also find 髙橋. Clerks approve and withdraw pairs of characters, and can preview which names a pair would make indistinguishable. A change rehashes only the records that it affects.
+
+Add the package to your program with `stet add PATH/TO/THIS/FOLDER town/itaiji`.
+
+```stet
+import town/itaiji { NameIndex }
+
+fn main() {
+  // A random seed makes it hard to submit names whose hashes collide. It changes no result.
+  var index = NameIndex.new(seed: u64(Random.below(Int.max_value())))
+  for name in ["髙橋花子", "高橋花子"] { _ = index.add(name) }
+
+  for overlap in index.preview(:approve("高", "髙")).overlaps {
+    Console.print(overlap.groups.map(group => group[0].name).join(" would match "))
+  }
+
+  _ = index.apply(:approve("高", "髙"))
+  for found in index.search("高橋花子") {
+    Console.print("#{found.id} {found.name}, exact: {found.is_exact}")
+  }
+}
+```
+```text
+髙橋花子 would match 高橋花子
+#1 高橋花子, exact: true
+#0 髙橋花子, exact: false
+```
+demo/main.stet goes on to withdraw the pair. Run it with `stet build demo/main.stet -o tmp/demo && tmp/demo`.
+
+| Call | What it does |
+|-|-|
+| `add(name)` | Adds a record and returns its id. Ids count up from 0, so they can index a list of your own. |
+| `remove(id)` | Removes a record, or returns false if there's none. |
+| `name(id)`, `size()` | Return a record's original spelling, and the number of records. |
+| `search(query)` | Finds whole names: exact spellings and then variants, each in the order that they were added. The matches borrow from the index, so keep just their ids if you're going to change it. |
+| `apply(change)` | Makes an `:approve(a, b)` or a `:withdraw(a, b)`. It returns `:rehashed(count)`, or `:still_equal` if the two characters are equal both before and after. |
+| `preview(change)` | Says what `apply` would return, and lists the groups of records that would be joined or set apart. |
+| `approved_pairs()` | Lists the pairs that are approved. |
+
+Pairs chain, so approving 斉 = 斎 and 斎 = 齋 makes all three equal. A kanji with a variation selector counts as one character, and so does a kana with a voicing mark. Nothing is normalized, so no two characters are equal until that's approved.
+
+The index lives in memory, so keep the names and pairs in your own storage. It gives out at most 4,294,967,295 ids, and a removed record's memory isn't freed until you build a new index.
+
+## How it works
+Names are stored as written, in one buffer. A flat hash table files each record under the hash of its standardized characters, and a second flat table lists the records that contain each original character. When a change joins or parts two classes of characters, only the records of the less used class move.
+
+These times are for a million invented names, on one core. To measure your own, run `stet build test/large.stet -o tmp/large && tmp/large 1000000`.
+
+| Work | Time |
+|-|-|
+| Building the whole index | 310 ms |
+| One search | 0.6 µs |
+| Previewing, approving or withdrawing an average pair | 0.4 to 0.5 ms |
+
+## What's proved and what's tested
+These are proved, for every call that returns:
+- A name reads back exactly as it was added. Approving or withdrawing a pair never alters it, and nor does adding or removing another record.
+- Each name that's added gets an id that no other record has had, even if their names are the same. Adding fails only when the ids have run out.
+- Whatever a search finds has its record's original spelling, is marked as exact just when that's the query, and is listed with exact spellings first. Which records it finds is only tested.
+- A change that's refused leaves the index as it was.
+
+These are only tested, against a plain model that compares names one by one:
+- A search finds every name that's equal to the query, once each, and no others.
+- After any change, searches give the same results as a freshly built index.
+- A change moves only the records that have a character from one side of it.
+- A preview lists exactly the names that the change then joins or sets apart.
+
+The model runs through random histories, and every history of four changes among four characters. Other tests cover which changes are refused, names whose hashes collide, and a register of 200,000 names. Positions in the two flat tables are checked at run time.
