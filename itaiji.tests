@@ -69,6 +69,14 @@ test "a change moves only the names with the rarer form, once each" {
   expect index.apply(:withdraw("髙", "高")) == :rehashed(1)
 }
 
+test "in a tie the second character's names move, and a removed record counts toward the tie" {
+  (first, second, moved) = each(("高", "髙", 1), ("髙", "高", 2))
+  var index = index_of(["高橋", "高田", "髙橋", "髙田"])
+  expect index.remove(3)
+  expect index.apply(:approve(first, second)) == :rehashed(moved)
+  expect index.apply(:withdraw(first, second)) == :rehashed(moved)
+}
+
 // Writes each overlap as its record numbers, with a bar between its groups.
 fn NameIndex.previewed(self, change: Change) -> List<Text> {
   @preview(change).overlaps.map(overlap => {

@@ -51,3 +51,13 @@ test "the cheaper side moves, whichever way round the pair is written" {
     list.apply(plan)
   }
 }
+
+test "in a tie, the class of the second character moves" {
+  (first, second) = each(("高", "髙"), ("髙", "高"))
+  var list = Equivalences.new()
+  for change in [Change.approve(first, second), Change.withdraw(first, second)] {
+    plan = list.plan(change, _ => 1)
+    expect (try plan.regrouping).characters.keys() == [parse_one(second)]
+    list.apply(plan)
+  }
+}

@@ -9,6 +9,7 @@ data Both { index: NameIndex, model: Model = Model {} }
 fn Both.add(edit self, name: Name) {
   id = @index.add(spell(name))
   expect @model.names.put(id, name) is none
+  @model.ever_added.push(name)
 }
 
 fn Both.remove(edit self, id: RecordId) {
@@ -33,7 +34,8 @@ fn Both.toggle(edit self, first: Form, second: Form) {
   if apart.are_equal([first], [second]) {
     expect effect == :still_equal
   } else {
-    expect [first, second].any(side => effect == Effect.rehashed(apart.count_containing(side)))
+    moving = if apart.usage(first) < apart.usage(second) { first } else { second }
+    expect effect == :rehashed(apart.count_containing(moving))
   }
 }
 

@@ -11,7 +11,11 @@ pub const spellings: List<Text> = ["辺", "邊", "邉", "邉\u{e0100}", "𠮷", 
 
 pub fn spell(name: [Form]) -> Text { name.map(form => spellings[form]).join("") }
 
-pub data Model { names: Map<RecordId, Name> = Map(), pairs: Set<(Form, Form)> = Set() }
+pub data Model {
+  names: Map<RecordId, Name> = Map(),
+  pairs: Set<(Form, Form)> = Set(),
+  ever_added: List<Name> = [],
+}
 
 pub fn Model.is_approved(self, first: Form, second: Form) -> Bool { @pairs.has((first, second)) }
 
@@ -53,6 +57,11 @@ pub fn Model.search(self, query: [Form]) -> List<RecordId> {
 pub fn Model.count_containing(self, form: Form) -> Int {
   forms = @equal_forms(form)
   @names.count((_, name) => name.any(used => forms.has(used)))
+}
+
+// Counts each name, even a removed one, once for each form in it that's equal to this one.
+pub fn Model.usage(self, form: Form) -> Int {
+  @equal_forms(form).sum(equal => @ever_added.count(name => name.has(equal)))
 }
 
 // Gathers the records whose names are equal, by comparing each with the groups so far.
