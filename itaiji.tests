@@ -69,6 +69,35 @@ test "a change moves only the names with the rarer form, once each" {
   expect index.apply(:withdraw("髙", "高")) == :rehashed(1)
 }
 
+// Returns the records that a change really rehashes, whatever count it reports. It files them all
+// under a wrong hash in a copy of the index, and sees which ones the change takes away from there.
+fn NameIndex.moved_by(self, change: Change) -> List<RecordId> {
+  wrong_hash: u32 = 0
+  ids = List.filled_by(@size(), number => RecordId(number))
+  var marked = copy self, unmoved = List<RecordId>()
+  marked.table.move_all(ids.map(id => Hashed { id, hash: wrong_hash }))
+  _ = marked.apply(change)
+  marked.table.each(wrong_hash, id => unmoved.push(id))
+  ids.filter(id => not unmoved.has(id))
+}
+
+test "a change doesn't touch the records before, between or after those that it affects" {
+  var index = index_of(["斉藤", "齋藤", "山田", "斎木", "斉田", "斉木", "斉川", "齋斎", "斉野"])
+  steps: List<(Change, List<RecordId>)> = [
+    (:approve("斎", "齋"), [1, 7]),
+    (:approve("斎", "斉"), [1, 3, 7]),
+    (:approve("斉", "齋"), []),
+    (:withdraw("斎", "齋"), []),
+    (:withdraw("斎", "斉"), [3, 7]),
+    (:approve("斉", "齊"), []),
+  ]
+
+  for (change, moved) in steps {
+    expect index.moved_by(change) == moved
+    _ = index.apply(change)
+  }
+}
+
 test "in a tie the second character's names move, and a removed record counts toward the tie" {
   (first, second, moved) = each(("高", "髙", 1), ("髙", "高", 2))
   var index = index_of(["高橋", "高田", "髙橋", "髙田"])
