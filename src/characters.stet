@@ -11,8 +11,27 @@ pub const code_limit = 1 << (2 * code_point_bits)
 // The code has the first code point in its low bits, and the mark above that, or 0 for no mark.
 pub type Character { pub readonly code: Int } where 0 <= code < code_limit
 
+pub spec fn characters_of(text: Str) -> [Character] { characters_from(text, 0) }
+
+// The characters of a text, starting from a byte offset.
+spec fn characters_from(text: Str, at: Int) -> [Character] {
+  decreases text.size - at
+
+  if not 0 <= at < text.size { return [] }
+  (base, base_size) = text.bytes.decode_char(at) else return []
+  if text.bytes.decode_char(at + base_size) is some((mark, mark_size)) and is_mark(mark) {
+    marked = Character { code: Int(base) + (Int(mark) << code_point_bits) }
+    return [marked] + characters_from(text, at + base_size + mark_size)
+  }
+
+  [Character { code: Int(base) }] + characters_from(text, at + base_size)
+}
+
 // Returns none unless the text is exactly one character.
 pub fn Character.parse(text: Str) -> Character? {
+  claim (result is not none) == (characters_of(text).size == 1)
+  claim if result is some(only) { characters_of(text) == [only] }
+
   var reader = characters(text)
   character = try reader.next()
   if reader.next() is none { character } else { none }
@@ -38,10 +57,20 @@ table is_mark(point: Char) -> Bool {
 
 pub type Characters { text: Str, at: Size }
 
-pub fn characters(text: Str) -> Characters { Characters { text, at: 0 } }
+pub fn characters(text: Str) -> Characters {
+  claim result.remaining() == characters_of(text)
+
+  Characters { text, at: 0 }
+}
+
+pub spec fn Characters.remaining(self) -> [Character] { characters_from(@text, @at) }
 
 pub Characters is Iterator {
   fn next(edit self) -> Character? {
+    claim if result is some(first) { (old self).remaining() == [first] + @remaining() }
+    claim (result is none) == (old self).remaining().is_empty()
+    claim result is none or @text.size - @at < old @text.size - old @at and @at <= @text.size
+
     (base, base_size) = try @text.bytes.decode_char(@at)
     @at += base_size
     if @text.bytes.decode_char(@at) is some((mark, mark_size)) and is_mark(mark) {

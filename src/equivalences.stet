@@ -7,7 +7,7 @@ import ./characters { Character, code_limit }
 
 // Equal characters share a standard form. It's just a number, and not one of the characters, so
 // when a class splits, either half can be the one that moves.
-pub type Standard = distinct Int
+pub type Standard = distinct u64
 
 // Each text is one character, and their order doesn't matter.
 pub type Change = approve(Text, Text) | withdraw(Text, Text)
