@@ -20,7 +20,7 @@ test "it agrees with a Map, even when the hashes crowd together" (seed: u64) {
       table.remove(id)
     }
 
-    expect table.used_slots == Set.of(model.values()).size
+    expect table.slots.used == Set.of(model.values()).size
     for hash in crowded_hashes {
       expect table.sorted_ids(hash) == model.filter((_, filed) => filed == hash).keys().sorted()
     }
@@ -34,11 +34,11 @@ test "a record that keeps moving doesn't grow the table" {
     table.remove(0)
   }
 
-  expect table.slots.size == first_capacity and table.links.size == 1
+  expect table.slots.capacity() == Slots.new().capacity() and table.links.size == 1
 }
 
 test "a thousand records with one hash take one slot" {
   var table = HashTable.new()
   for number in 0..1000 { table.insert(RecordId(number), 7) }
-  expect table.used_slots == 1 and table.sorted_ids(7).size == 1000
+  expect table.slots.used == 1 and table.sorted_ids(7).size == 1000
 }
