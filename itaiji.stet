@@ -31,6 +31,7 @@ pub type NameIndex {
   table: HashTable,
   occurrences: Occurrences,
 }
+  claim every id: RecordId { @table.hashes.has(id) == @names.has(id) }
 
 // The seed never changes a result. If the public can choose the names, pass a random one, so that
 // nobody can work out beforehand which names would collide and slow the index down.
@@ -66,8 +67,9 @@ pub fn NameIndex.add(edit self, name: Str) -> RecordId fails Full {
     every other: RecordId { other == result or @name(other) == (old self).name(other) }
   }
 
+  hash = @hash(name)
   id = @names.add(name)
-  @table.insert(id, @hash(name))
+  @table.insert(id, hash)
   @occurrences.add(id, name)
   id
 }
@@ -93,14 +95,14 @@ pub fn NameIndex.search(self, query: Str) -> List<Match> {
   claim every at in 1..result.size { result[at - 1].is_exact or not result[at].is_exact }
 
   var matches = List<Match>()
-  @table.each(@hash(query), id => {
+  for id in @table.records(@hash(query)) {
     name = @filed_name(id)
     is_exact = name == query
     if is_exact
         or standardized.are_equal(name, query, character => @equivalences.standard(character)) {
       matches.push(Match { id, name, is_exact })
     }
-  })
+  }
 
   matches.sort_by_int(rank)
   matches
@@ -121,11 +123,18 @@ pub fn NameIndex.apply(edit self, change: Change) -> Effect fails Refusal {
   claim @ids_used() == (old self).ids_used()
 
   plan = @plan(change)
+  affected = if plan.regrouping is some(regrouping) { @affected_by(regrouping) } else { [] }
   @equivalences.apply(plan)
-  regrouping = plan.regrouping else return :still_equal
-  affected = @affected_by(regrouping)
-  @table.move_all(affected.map(id => Hashed { id, hash: @hash(@filed_name(id)) }))
-  :rehashed(affected.size)
+  @table.move_all(hash_all(affected, @names, @equivalences, @seed))
+  if plan.regrouping is none { :still_equal } else { :rehashed(affected.size) }
+}
+
+// This takes the index's parts, since it's called while the table is out of date.
+fn hash_all(ids: [RecordId], stored: Names, variants: Equivalences, seed: u64) -> List<Hashed> {
+  ids.map(id => {
+    name = stored.get(id) else panic("every affected record has a name")
+    Hashed { id, hash: standardized.hash(name, seed, character => variants.standard(character)) }
+  })
 }
 
 fn NameIndex.plan(self, change: Change) -> Plan fails Refusal {
@@ -134,8 +143,12 @@ fn NameIndex.plan(self, change: Change) -> Plan fails Refusal {
 
 // Returns the records that contain any of the regrouped characters, once each and in order.
 fn NameIndex.affected_by(self, regrouping: Regrouping) -> List<RecordId> {
+  claim result.all(id => @names.has(id)) and result.all_distinct(id => id)
+
   var ids = List<RecordId>()
   for character in regrouping.characters {
+    invariant ids.all(id => @names.has(id))
+
     // A removed record stays listed under its characters.
     @occurrences.each(character, id => if @names.has(id) { ids.push(id) })
   }
@@ -145,6 +158,9 @@ fn NameIndex.affected_by(self, regrouping: Regrouping) -> List<RecordId> {
 
 // Sorts the ids, and drops any repeats.
 fn in_order(take ids: List<RecordId>) -> List<RecordId> {
+  claim every id: RecordId { result.has(id) == ids.has(id) }
+  claim result.strictly_sorted((first, second) => first < second)
+
   ids.sort_by_int(id => Int(id))
   ids.dedup()
   ids

@@ -74,10 +74,10 @@ test "a change moves only the names with the rarer form, once each" {
 fn NameIndex.moved_by(self, change: Change) -> List<RecordId> {
   wrong_hash: u32 = 0
   ids = List.filled_by(@size(), number => RecordId(number))
-  var marked = copy self, unmoved = List<RecordId>()
+  var marked = copy self
   marked.table.move_all(ids.map(id => Hashed { id, hash: wrong_hash }))
   _ = marked.apply(change)
-  marked.table.each(wrong_hash, id => unmoved.push(id))
+  unmoved = marked.table.records(wrong_hash).list()
   ids.filter(id => not unmoved.has(id))
 }
 

@@ -29,7 +29,7 @@ pub fn NameIndex.preview(self, change: Change) -> Preview fails Refusal {
   var overlaps = List<Overlap>()
   for run in affected.chunks_by(record => record.hash) {
     var candidates = run.map(record => record.id)
-    @table.each(run[0].hash, id => candidates.push(id))
+    for id in @table.records(run[0].hash) { candidates.push(id) }
     overlaps.append(overlaps_among(in_order(candidates), joined, apart))
   }
 

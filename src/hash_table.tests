@@ -1,10 +1,6 @@
 import random
 
-fn HashTable.sorted_ids(self, hash: u32) -> List<RecordId> {
-  var ids = List<RecordId>()
-  @each(hash, id => ids.push(id))
-  ids.sorted()
-}
+fn HashTable.sorted_ids(self, hash: u32) -> List<RecordId> { @records(hash).list().sorted() }
 
 // These all start probing at the last two slots or the first two, so their probes overlap and wrap.
 const crowded_hashes = List.filled_by(16, i => u32.wrap(i / 4 * 1024 + i % 4 - 2))

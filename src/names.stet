@@ -41,6 +41,17 @@ pub fn Names.get(self, id: RecordId) -> Str? {
 }
 
 pub fn Names.add(edit self, name: Str) -> RecordId fails Full {
+  claim fails == ((old self).ids_used() >= Int(no_record))
+  claim if fails { identical(self, old self) }
+  claim if succeeds {
+    Int(result) == (old self).ids_used() and @ids_used() == Int(result) + 1
+  }
+
+  claim if succeeds { @get(result) == name }
+  claim if succeeds {
+    every other: RecordId { other == result or @get(other) == (old self).get(other) }
+  }
+
   if @spans.size >= Int(no_record) { fail Full {} }
   id = RecordId(@spans.size)
   start = @text.size
