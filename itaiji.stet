@@ -4,7 +4,7 @@ pub module
 
 part preview
 
-import ./src/characters { Character, characters }
+import ./src/characters { Character, characters, characters_of }
 import ./src/equivalences { Equivalences, Plan, Regrouping, Standard }
 import ./src/hash_table { HashTable, Hashed }
 import ./src/names { Names }
@@ -32,6 +32,16 @@ pub type NameIndex {
   occurrences: Occurrences,
 }
   claim every id: RecordId { @table.hashes.has(id) == @names.has(id) }
+  // Each record is listed under the characters of its name, and no others.
+  claim every id: RecordId {
+    every character: Character {
+      is_listed = @occurrences.listed(character).has(id)
+      match @names.get(id) {
+        some(name) => is_listed == characters_of(name).has(character)
+        none => not is_listed or Int(id) < @names.ids_used()
+      }
+    }
+  }
 
 // The seed never changes a result. If the public can choose the names, pass a random one, so that
 // nobody can work out beforehand which names would collide and slow the index down.
@@ -141,18 +151,36 @@ fn NameIndex.plan(self, change: Change) -> Plan fails Refusal {
   @equivalences.plan(change, character => @occurrences.count(character))
 }
 
+spec fn NameIndex.is_affected(self, id: RecordId, regrouping: Regrouping) -> Bool {
+  @names.get(id) is some(name)
+    and characters_of(name).any(character => regrouping.characters.has(character))
+}
+
 // Returns the records that contain any of the regrouped characters, once each and in order.
 fn NameIndex.affected_by(self, regrouping: Regrouping) -> List<RecordId> {
-  claim result.all(id => @names.has(id)) and result.all_distinct(id => id)
+  claim every id: RecordId { result.has(id) == @is_affected(id, regrouping) }
+  claim result.all_distinct(id => id)
 
   var ids = List<RecordId>()
   for character in regrouping.characters {
-    invariant ids.all(id => @names.has(id))
+    invariant every id: RecordId {
+      ids.has(id) == any done: Character {
+        regrouping.characters.has(done)
+          and not _rest.has(done)
+          and @occurrences.listed(done).has(id)
+      }
+    }
 
-    // A removed record stays listed under its characters.
-    @occurrences.each(character, id => if @names.has(id) { ids.push(id) })
+    @occurrences.append_to(edit ids, character)
   }
 
+  prove every id: RecordId {
+    if @names.has(id) { ids.has(id) == @is_affected(id, regrouping) }
+  }
+
+  // A removed record stays listed under its characters.
+  ids.retain(id => @names.has(id))
+  prove every id: RecordId { ids.has(id) == @is_affected(id, regrouping) }
   in_order(ids)
 }
 

@@ -115,12 +115,15 @@ pub type Chain { table: read HashTable, id: RecordId }
 // Returns the records under a hash, starting with the one that was filed last.
 pub fn HashTable.records(self, hash: u32) -> Chain {
   claim every id: RecordId { result.remaining().has(id) == (@hashes.get(id) == hash) }
-  claim result.remaining().all_distinct(id => id)
 
   Chain { table: self, id: @slots.get(hash) }
 }
 
-pub spec fn Chain.remaining(self) -> [RecordId] { @table.chain_from(@id) }
+pub spec fn Chain.remaining(self) -> [RecordId] {
+  claim result.all_distinct(id => id)
+
+  @table.chain_from(@id)
+}
 
 spec fn HashTable.chain_from(self, id: RecordId) -> [RecordId] {
   decreases if @hashes.has(id) { @order.time(id) + 1 } else { 0 }

@@ -35,6 +35,7 @@ pub fn Names.has(self, id: RecordId) -> Bool { @spans.get(Int(id)) is some(some(
 
 pub fn Names.get(self, id: RecordId) -> Str? {
   claim never panics
+  claim (result is not none) == @has(id)
 
   some(some(span)) = @spans.get(Int(id)) else return none
   @text[span.start..span.end]

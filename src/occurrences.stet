@@ -4,7 +4,9 @@
 // Every character's records are in one shared list of blocks, and its blocks are chained from the
 // newest to the oldest.
 
-import ./characters { Character, characters }
+must only panic explicitly
+
+import ./characters { Character, characters, characters_of }
 import ./names { RecordId, no_record }
 
 // With its link, a block is then 64 bytes, the size of a cache line.
@@ -18,37 +20,157 @@ data Chain { newest: Int, size: Size }
 
 const empty_chain = Chain { newest: no_block, size: 0 }
 
-pub type Occurrences { chains: Map<Character, Chain>, blocks: List<Block> }
+// `owners` has each block's character, which shows that no two chains share a block.
+pub type Occurrences {
+  chains: Map<Character, Chain>,
+  blocks: List<Block>,
+  owners: ProofOnly<List<Character>>,
+}
+  claim are_chained(@blocks, @owners)
+  claim every character: Character {
+    if @chains.get(character) is some(chain) {
+      chain.size > 0
+        and @owners.get(chain.newest) == character
+        and chain.size == chain.listed(@blocks).size
+    }
+  }
 
-pub fn Occurrences.new() -> Occurrences { Occurrences { chains: Map(), blocks: [] } }
+// Each link goes to an earlier block of the same character, so every chain ends.
+spec fn are_chained(blocks: [Block], owners: [Character]) -> Bool {
+  owners.size == blocks.size and every at, block in blocks {
+    block.older == no_block or (0 <= block.older < at and owners[block.older] == owners[at])
+  }
+}
+
+// The records that are listed under a character, newest first.
+pub spec fn Occurrences.listed(self, character: Character) -> [RecordId] {
+  opaque
+
+  if @chains.get(character) is some(chain) { chain.listed(@blocks) } else { [] }
+}
+
+spec fn Chain.listed(self, blocks: [Block]) -> [RecordId] {
+  listed_from(blocks, @newest, @newest_size())
+}
+
+// The first `size` records of a block in reverse, and then those of all the older ones.
+spec fn listed_from(blocks: [Block], at: Int, size: Int) -> [RecordId] {
+  decreases (at, size)
+
+  if not (0 <= at < blocks.size and 0 <= size <= block_capacity) { return [] }
+  if size > 0 {
+    return [blocks[at].ids[size - 1]] + listed_from(blocks, at, size - 1)
+  }
+
+  if 0 <= blocks[at].older < at {
+    listed_from(blocks, blocks[at].older, block_capacity)
+  } else {
+    []
+  }
+}
+
+pub fn Occurrences.new() -> Occurrences {
+  claim every character: Character { result.listed(character).is_empty() }
+
+  Occurrences { chains: Map(), blocks: [], owners: proof_only([]) }
+}
 
 // Lists a new record once under each character of its name.
 pub fn Occurrences.add(edit self, id: RecordId, name: Str) {
-  for character in characters(name) {
-    edit chain = @chains.get_or_insert(character, empty_chain)
-    is_listed = chain.size > 0 and @blocks[chain.newest].ids[chain.newest_size() - 1] == id
-    if is_listed { continue }
+  proved require every character: Character { not @listed(character).has(id) }
+  claim every character: Character {
+    earlier = (old self).listed(character)
+    @listed(character) == if characters_of(name).has(character) { [id] + earlier } else { earlier }
+  }
 
-    if chain.size % block_capacity == 0 {
-      @blocks.push(Block { older: chain.newest, ids: [no_record; block_capacity] })
-      chain.newest = @blocks.size - 1
+  spec var done: List<Character> = []
+  for character in characters(name) {
+    invariant characters_of(name) == done + _rest.remaining()
+    invariant every other: Character {
+      earlier = (old self).listed(other)
+      @listed(other) == if done.has(other) { [id] + earlier } else { earlier }
     }
 
-    @blocks[chain.newest].ids[chain.size % block_capacity] = id
-    chain.size += 1
+    @list_once(id, character)
+    spec done = done + [character]
+  }
+}
+
+fn Occurrences.list_once(edit self, id: RecordId, character: Character) {
+  spec earlier = (old self).listed(character)
+
+  claim @listed(character) == if earlier.first() == id { earlier } else { [id] + earlier }
+  claim every other: Character {
+    other == character or @listed(other) == (old self).listed(other)
+  }
+
+  edit chain = @chains.get_or_insert(character, empty_chain)
+  is_listed = chain.size > 0 and @blocks[chain.newest].ids[chain.newest_size() - 1] == id
+  if is_listed { return }
+
+  if chain.size % block_capacity == 0 {
+    @blocks.push(Block { older: chain.newest, ids: [no_record; block_capacity] })
+    @owners = proof_only(@owners + [character])
+    chain.newest = @blocks.size - 1
+  }
+
+  @blocks[chain.newest].ids[chain.size % block_capacity] = id
+  chain.size += 1
+  prove every other: Character {
+    if (old @chains).get(other) is some(was) { was.listed(@blocks) == was.listed(old @blocks) }
+  } by {
+    if (old @chains).get(other) is some(was) {
+      lists_the_same(old @blocks, @blocks, old @owners, was.newest, was.newest_size())
+    }
+  }
+
+  prove chain.listed(@blocks) == [id] + earlier
+}
+
+// A chain isn't changed by writes to other characters' blocks, or past its own end.
+proof fn lists_the_same(before: [Block], after: [Block], owners: [Character], at: Int, size: Int) {
+  require are_chained(before, owners),
+    0 <= at < before.size <= after.size,
+    0 <= size <= block_capacity
+  require every older in 0..at { owners[older] != owners[at] or after[older] == before[older] }
+  require after[at].older == before[at].older
+  require every kept in 0..size { after[at].ids[kept] == before[at].ids[kept] }
+  decreases (at, size)
+  claim listed_from(after, at, size) == listed_from(before, at, size)
+
+  if size > 0 { lists_the_same(before, after, owners, at, size - 1) }
+  if size == 0 and before[at].older != no_block {
+    lists_the_same(before, after, owners, before[at].older, block_capacity)
   }
 }
 
 // Returns the number of records that are listed under a character.
-pub fn Occurrences.count(self, character: Character) -> Size { @chains.get(character)?.size else 0 }
+pub fn Occurrences.count(self, character: Character) -> Size {
+  claim result == @listed(character).size
 
-// Visits the records that are listed under a character, newest first.
-pub fn Occurrences.each(self, character: Character, visit: fn(RecordId)) {
+  @chains.get(character)?.size else 0
+}
+
+// Appends the records that are listed under a character, newest first.
+pub fn Occurrences.append_to(self, edit ids: List<RecordId>, character: Character) {
+  spec all = old ids + @listed(character)
+
+  claim ids == all
+
   chain = @chains.get(character) else return
   var at = chain.newest, size = chain.newest_size()
   while at != no_block {
+    invariant no_block <= at < @blocks.size and 0 <= size <= block_capacity
+    invariant ids + listed_from(@blocks, at, size) == all
+    decreases at + 1
+
     block = @blocks[at]
-    for id in reverse block.ids[..size] { visit(id) }
+    for left in reverse 0..size {
+      invariant ids + listed_from(@blocks, at, left) == all
+
+      ids.push(block.ids[left])
+    }
+
     at = block.older
     size = block_capacity
   }

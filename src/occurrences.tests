@@ -1,9 +1,9 @@
 fn Occurrences.numbers(self, spelling: Str) -> List<Int> {
   character = Character.parse(spelling) else panic("the tests pass single characters")
-  var numbers = List<Int>()
-  @each(character, id => numbers.push(Int(id)))
-  expect @count(character) == numbers.size
-  numbers.reversed()
+  var ids = List<RecordId>()
+  @append_to(edit ids, character)
+  expect @count(character) == ids.size
+  ids.map(id => Int(id)).reversed()
 }
 
 test "a name that repeats a character is listed once" {
