@@ -4,12 +4,17 @@ pub module
 
 part preview
 
-import ./src/characters { Character, characters, characters_of }
+import ./src/characters { characters, characters_of }
 import ./src/equivalences { Equivalences, Plan, Regrouping, Standard }
 import ./src/hash_table { HashTable, Hashed }
 import ./src/names { Names }
 import ./src/occurrences { Occurrences }
 import ./src/standardized
+import ./src/pairs
+
+pub type Character = characters.Character
+
+pub type Pairs = pairs.Pairs
 
 pub type RecordId = names.RecordId
 pub type Full = names.Full

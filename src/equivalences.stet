@@ -3,7 +3,8 @@
 // Characters are equal when a path of approved pairs links them. The pairs themselves are kept, and
 // not just their classes, since a withdrawal has to know whether another path is left.
 
-import ./characters { Character, code_limit }
+import ./characters { Character, characters_of, code_limit }
+import ./pairs { Pairs, is_same_pair }
 
 // Equal characters share a standard form. It's just a number, and not one of the characters, so
 // when a class splits, either half can be the one that moves.
@@ -11,6 +12,27 @@ pub type Standard = distinct u64
 
 // Each text is one character, and their order doesn't matter.
 pub type Change = approve(Text, Text) | withdraw(Text, Text)
+
+// A change's two characters, or none unless each of its texts is exactly one.
+pub spec fn Change.pair(self) -> (Character, Character)? {
+  (left, right) = match self {
+    :approve(first, second) | :withdraw(first, second) =>
+      (characters_of(first), characters_of(second))
+  }
+
+  if left.size == 1 and right.size == 1 { (left[0], right[0]) } else { none }
+}
+
+// A change needs two different characters, and a withdrawal needs that very pair to be approved.
+pub spec fn Change.is_valid(self, approved: Pairs) -> Bool {
+  (first, second) = @pair() else return false
+  first != second and (self is :approve(_, _) or approved.has(first, second))
+}
+
+pub spec fn Change.applied_to(self, approved: Pairs) -> Pairs {
+  (first, second) = @pair() else return approved
+  approved.setting(first, second, self is :approve(_, _))
+}
 
 // A withdrawal of a pair that isn't on the list is refused, or a clerk who mistyped it would
 // believe that the real pair was gone.
@@ -33,49 +55,165 @@ pub data Regrouping { characters: Set<Character>, before: Standard, after: Stand
 // both with and without it.
 pub data Plan { is_approval: Bool, first: Character, second: Character, regrouping: Regrouping? }
 
+type Partners = Map<Character, Set<Character>>
+
 // Each pair is in `partners` both ways round. A character that isn't in `standards` has its own
 // code as its standard form, and the forms that withdrawals need are numbered from above all the
 // codes.
 pub type Equivalences {
-  partners: Map<Character, Set<Character>>,
+  partners: Partners,
   standards: Map<Character, Standard>,
   unused_standard: Standard,
+  pub readonly approved: ProofOnly<Pairs>,
+}
+  claim every a: Character {
+    every b: Character { @approved.has(a, b) == are_partners(@partners, a, b) }
+  }
+  // Characters share a standard form just when approved pairs link them.
+  claim every a: Character {
+    every b: Character {
+      (standard_in(@standards, a) == standard_in(@standards, b)) == @approved.links(a, b)
+    }
+  }
+  claim every character: Character { standard_in(@standards, character) < @unused_standard }
+
+fn are_partners(partners: Partners, first: Character, second: Character) -> Bool {
+  partners.get(first) is some(others) and others.has(second)
+}
+
+fn standard_in(standards: Map<Character, Standard>, character: Character) -> Standard {
+  standards.get(character) else Standard(character.code)
 }
 
 pub fn Equivalences.new() -> Equivalences {
-  Equivalences { partners: Map(), standards: Map(), unused_standard: Standard(code_limit) }
+  claim identical(result.approved, Pairs.empty())
+
+  prove every a: Character {
+    every b: Character { Pairs.empty().links(a, b) == (a == b) }
+  } by {
+    pairs.links_itself(Pairs.empty(), a)
+    pairs.stays_inside(Pairs.empty(), a, b, character => character == a)
+  }
+
+  Equivalences {
+    partners: Map(),
+    standards: Map(),
+    unused_standard: Standard(code_limit),
+    approved: proof_only(Pairs.empty()),
+  }
 }
 
 pub fn Equivalences.standard(self, character: Character) -> Standard {
-  @standards.get(character) else Standard(character.code)
+  standard_in(@standards, character)
 }
 
 // Returns each approved pair once, in order of code points.
 pub fn Equivalences.pairs(self) -> List<(Text, Text)> {
-  var pairs = List<(Text, Text)>()
+  var spelled = List<(Text, Text)>()
   for character, partners in @partners {
     for partner in partners {
       pair = (character.spelling(), partner.spelling())
-      if pair.0 < pair.1 { pairs.push(pair) }
+      if pair.0 < pair.1 { spelled.push(pair) }
     }
   }
 
-  pairs.sorted()
+  spelled.sorted()
+}
+
+pub spec fn Plan.applied_to(self, approved: Pairs) -> Pairs {
+  approved.setting(@first, @second, @is_approval)
+}
+
+// A plan regroups one whole side of its pair, unless the two are equal both before and after it.
+pub spec fn Equivalences.is_right(self, plan: Plan) -> Bool {
+  Plan { first, second, .. } = plan
+  regrouping = plan.regrouping
+    else return @approved.links(first, second) and plan.applied_to(@approved).links(first, second)
+
+  apart = @approved.setting(first, second, false)
+  (moving, staying) = if regrouping.characters.has(first) {
+    (first, second)
+  } else {
+    (second, first)
+  }
+
+  not apart.links(first, second)
+    and plan.is_approval != @approved.has(first, second)
+    and regrouping.before == @standard(moving)
+    and regrouping.after == (if plan.is_approval { @standard(staying) } else { @unused_standard })
+    and every character: Character {
+      regrouping.characters.has(character) == apart.links(moving, character)
+    }
+}
+
+pub spec fn Equivalences.standard_after(self, plan: Plan, character: Character) -> Standard {
+  if plan.regrouping is some(regrouping) and regrouping.characters.has(character) {
+    return regrouping.after
+  }
+
+  @standard(character)
+}
+
+// The standard forms that a plan leads to stand for the pairs that it leads to.
+pub proof fn regroups_rightly(list: Equivalences, plan: Plan, a: Character, b: Character) {
+  require list.is_right(plan)
+  claim (list.standard_after(plan, a) == list.standard_after(plan, b))
+    == plan.applied_to(list.approved).links(a, b)
+
+  (before, after) = (list.approved, plan.applied_to(list.approved))
+  Plan { first, second, .. } = plan
+  if plan.is_approval {
+    pairs.joins_two_classes(before, after, first, second, a, b)
+    if not before.has(first, second) {
+      pairs.more_pairs_link_more(before, before.setting(first, second, false))
+      pairs.more_pairs_link_more(before.setting(first, second, false), before)
+    }
+  } else {
+    pairs.more_pairs_link_more(after, before)
+    if before.has(first, second) {
+      pairs.joins_two_classes(after, before, first, second, a, b)
+    } else {
+      pairs.more_pairs_link_more(before, after)
+    }
+
+    pairs.shares_class(after, first, a, b)
+    pairs.shares_class(after, second, a, b)
+    pairs.links_chain(after, first, second, a)
+    pairs.links_chain(after, first, second, b)
+  }
 }
 
 // Works out what a change would do. Of the two classes that it joins or parts, the one whose
 // characters cost less to move in total gets a new standard form.
 pub fn Equivalences.plan(self, change: Change, cost: fn(Character) -> Int) -> Plan fails Refusal {
+  claim succeeds == change.is_valid(@approved)
+  claim if succeeds {
+    change.pair() == (result.first, result.second)
+      and result.is_approval == (change is :approve(_, _))
+  }
+
+  claim if succeeds { @is_right(result) }
+
   (first, second) = parse_pair(change)
   is_approval = change is :approve(_, _)
   if not is_approval and not @is_approved(first, second) { fail :not_approved }
 
-  first_class = @class_without_pair(first, second)
+  spec apart = @approved.setting(first, second, false)
+  spec after = @approved.setting(first, second, is_approval)
+  proof {
+    pairs.more_pairs_link_more(apart, @approved)
+    pairs.more_pairs_link_more(apart, after)
+    pairs.links_pair(@approved, first, second)
+    pairs.links_pair(after, first, second)
+    pairs.links_back(apart, second, first)
+  }
+
+  first_class = @class_without_pair(first, second, proof_only(apart))
   if first_class.has(second) or (is_approval and @is_approved(first, second)) {
     return Plan { is_approval, first, second, regrouping: none }
   }
 
-  second_class = @class_without_pair(second, first)
+  second_class = @class_without_pair(second, first, proof_only(apart))
   (moving, staying) = if first_class.sum(cost) < second_class.sum(cost) {
     (first_class, second)
   } else {
@@ -93,37 +231,150 @@ pub fn Equivalences.plan(self, change: Change, cost: fn(Character) -> Int) -> Pl
 
 // Makes a change. Nothing else may have changed since it was planned.
 pub fn Equivalences.apply(edit self, plan: Plan) {
-  for (character, partner) in [(plan.first, plan.second), (plan.second, plan.first)] {
-    edit partners = @partners.get_or_insert(character, Set())
-    if plan.is_approval { partners.add(partner) } else { partners.swap_remove(partner) }
+  proved require @is_right(plan)
+  claim identical(@approved, plan.applied_to(old @approved))
+  claim every character: Character {
+    @standard(character) == (old self).standard_after(plan, character)
   }
 
+  spec after = plan.applied_to(@approved)
+  prove every a: Character {
+    every b: Character {
+      (@standard_after(plan, a) == @standard_after(plan, b)) == after.links(a, b)
+    }
+  } by {
+    regroups_rightly(self, plan, a, b)
+  }
+
+  @approved = proof_only(after)
+  set_partner(edit @partners, plan.first, plan.second, plan.is_approval)
+  set_partner(edit @partners, plan.second, plan.first, plan.is_approval)
   regrouping = plan.regrouping else return
-  for character in regrouping.characters { @standards[character] = regrouping.after }
+  regroup(edit @standards, regrouping)
   if not plan.is_approval { @unused_standard += 1 }
+  prove every character: Character {
+    standard_in(@standards, character) == (old self).standard_after(plan, character)
+  }
+}
+
+fn set_partner(
+  edit partners: Partners,
+  character: Character,
+  partner: Character,
+  is_approved: Bool,
+) {
+  claim every a: Character {
+    every b: Character {
+      are_partners(partners, a, b)
+        == if a == character and b == partner {
+          is_approved
+        } else {
+          are_partners(old partners, a, b)
+        }
+    }
+  }
+
+  edit others = partners.get_or_insert(character, Set())
+  if is_approved { others.add(partner) } else { others.swap_remove(partner) }
+}
+
+fn regroup(edit standards: Map<Character, Standard>, regrouping: Regrouping) {
+  claim every character: Character {
+    standard_in(standards, character)
+      == if regrouping.characters.has(character) {
+        regrouping.after
+      } else {
+        standard_in(old standards, character)
+      }
+  }
+
+  for character in regrouping.characters { standards[character] = regrouping.after }
 }
 
 fn Equivalences.is_approved(self, first: Character, second: Character) -> Bool {
-  @partners.get(first) is some(partners) and partners.has(second)
+  are_partners(@partners, first, second)
 }
 
 // Returns `start`, and then all that would be equal to it if its pair with `other` weren't
-// approved.
-fn Equivalences.class_without_pair(self, start: Character, other: Character) -> List<Character> {
+// approved. `apart` has all the other pairs.
+fn Equivalences.class_without_pair(
+  self,
+  start: Character,
+  other: Character,
+  apart: ProofOnly<Pairs>,
+) -> List<Character> {
+  proved require every a: Character {
+    every b: Character {
+      apart.has(a, b) == (@approved.has(a, b) and not is_same_pair(a, b, start, other))
+    }
+  }
+
+  claim result.first() == start
+  claim every character: Character { result.has(character) == apart.links(start, character) }
+
+  proof pairs.links_itself(apart, start)
+  proof pairs.class_is_closed(apart, start)
   var class: List<Character> = [start], seen = Set.of(class), at = 0
   while at < class.size {
+    invariant 0 <= at <= class.size and @is_partial_class(class, seen, start, apart)
+    invariant every done in class[..at] {
+      every next: Character {
+        if apart.has(done, next) { seen.has(next) }
+      }
+    }
+
+    decreases @partners.size + 1 - at
+
+    proof pigeonhole(class[1..], member => member, SpecMap.of(@partners).keys())
     character = class[at]
     at += 1
     partners = @partners.get(character) else continue
+    spec (found, were_seen) = (class, seen)
     for partner in partners {
+      invariant found.is_prefix_of(class) and @is_partial_class(class, seen, start, apart)
+      invariant every next: Character {
+        if were_seen.has(next) or (apart.has(character, next) and not _rest.has(next)) {
+          seen.has(next)
+        }
+      }
+
+      prove @approved.has(character, partner) and @approved.has(partner, character)
+      prove are_partners(@partners, partner, character)
+      prove (character, partner) == (start, other) or apart.links(start, partner)
       if (character, partner) != (start, other) and seen.add(partner) { class.push(partner) }
     }
+  }
+
+  prove every character: Character {
+    if apart.links(start, character) { seen.has(character) }
+  } by {
+    pairs.stays_inside(apart, start, character, member => seen.has(member))
   }
 
   class
 }
 
+// Each character that a search has found is listed once, and all but the first have partners, so
+// the search ends.
+spec fn Equivalences.is_partial_class(
+  self,
+  class: [Character],
+  seen: Set<Character>,
+  start: Character,
+  apart: Pairs,
+) -> Bool {
+  class.first() == start
+    and class.all_distinct(member => member)
+    and (every character: Character { seen.has(character) == class.has(character) })
+    and every member in class {
+      apart.links(start, member) and (member == start or @partners.has(member))
+    }
+}
+
 fn parse_pair(change: Change) -> (Character, Character) fails Refusal {
+  claim succeeds == (change.pair() is some((left, right)) and left != right)
+  claim if succeeds { change.pair() == result }
+
   (first, second) = match change {
     :approve(left, right) | :withdraw(left, right) => (parse_one(left), parse_one(right))
   }

@@ -79,6 +79,13 @@ pub proof fn links_one_more(pairs: Pairs, start: Character, last: Character, end
   }
 }
 
+pub proof fn links_pair(pairs: Pairs, first: Character, second: Character) {
+  claim if pairs.has(first, second) { pairs.links(first, second) }
+
+  links_itself(pairs, first)
+  links_one_more(pairs, first, first, second)
+}
+
 // If no pair leads out of a set of characters, no path does.
 pub proof fn stays_inside(
   pairs: Pairs,
@@ -102,7 +109,7 @@ pub proof fn stays_inside(
 }
 
 // No pair leads out of a character's class.
-proof fn class_is_closed(pairs: Pairs, start: Character) {
+pub proof fn class_is_closed(pairs: Pairs, start: Character) {
   claim every a: Character {
     every b: Character {
       if pairs.links(start, a) and pairs.has(a, b) { pairs.links(start, b) }
@@ -134,6 +141,18 @@ pub proof fn links_back(pairs: Pairs, start: Character, end: Character) {
 
   links_itself(pairs, start)
   stays_inside(pairs, start, end, character => pairs.links(character, start))
+}
+
+// A member of a class is linked to its other members, and to nothing else.
+pub proof fn shares_class(pairs: Pairs, start: Character, a: Character, b: Character) {
+  claim if pairs.links(start, a) { pairs.links(a, b) == pairs.links(start, b) }
+  claim if pairs.links(start, b) { pairs.links(a, b) == pairs.links(start, a) }
+
+  links_back(pairs, start, a)
+  links_back(pairs, a, b)
+  links_chain(pairs, start, a, b)
+  links_chain(pairs, a, start, b)
+  links_chain(pairs, start, b, a)
 }
 
 pub proof fn more_pairs_link_more(fewer: Pairs, more: Pairs) {
