@@ -9,11 +9,13 @@ import ./src/equivalences { Equivalences, Plan, Regrouping, Standard }
 import ./src/hash_table { HashTable, Hashed }
 import ./src/names { Names }
 import ./src/occurrences { Occurrences }
+import ./src/pairs
 import ./src/standardized
 import ./src/pairs
 
 pub type Character = characters.Character
 
+// A list of approved pairs, which only claims can use.
 pub type Pairs = pairs.Pairs
 
 pub type RecordId = names.RecordId
@@ -28,7 +30,6 @@ pub type Effect = rehashed(Size) | still_equal
 // A record that a search found. The name is borrowed from the index.
 pub data Match { id: RecordId, name: Str, is_exact: Bool }
 
-// Each record is filed in `table` under the hash of its name by the current equivalences.
 pub type NameIndex {
   seed: u64,
   names: Names,
@@ -36,7 +37,14 @@ pub type NameIndex {
   table: HashTable,
   occurrences: Occurrences,
 }
+  // The table has each record under the hash of its name by the current equivalences, and no
+  // others.
   claim every id: RecordId { @table.hashes.has(id) == @names.has(id) }
+  claim every id: RecordId {
+    if @names.get(id) is some(name) {
+      @table.hashes.get(id) == standardized.hash_of(@equivalences.forms(name), @seed)
+    }
+  }
   // Each record is listed under the characters of its name, and no others.
   claim every id: RecordId {
     every character: Character {
@@ -51,6 +59,9 @@ pub type NameIndex {
 // The seed never changes a result. If the public can choose the names, pass a random one, so that
 // nobody can work out beforehand which names would collide and slow the index down.
 pub fn NameIndex.new(seed: u64 = 0) -> NameIndex {
+  claim result.ids_used() == 0 and identical(result.approved(), Pairs.empty())
+  claim every id: RecordId { result.name(id) is none }
+
   NameIndex {
     seed,
     names: Names.new(),
@@ -65,6 +76,14 @@ pub fn NameIndex.size(self) -> Size { @names.size }
 
 // Counts the ids that have been given out, including those of removed records.
 pub spec fn NameIndex.ids_used(self) -> Int { @names.ids_used() }
+
+// The pairs that are approved now.
+pub spec fn NameIndex.approved(self) -> Pairs { @equivalences.approved }
+
+// True if there's such a record, and its name differs from the query only by approved variants.
+pub spec fn NameIndex.is_match(self, id: RecordId, query: Str) -> Bool {
+  @name(id) is some(name) and @approved().equates(name, query)
+}
 
 // Returns a record's name exactly as it was added, or none if there's no such record.
 pub fn NameIndex.name(self, id: RecordId) -> Str? { @names.get(id) }
@@ -82,6 +101,8 @@ pub fn NameIndex.add(edit self, name: Str) -> RecordId fails Full {
     every other: RecordId { other == result or @name(other) == (old self).name(other) }
   }
 
+  claim identical(@approved(), (old self).approved())
+
   hash = @hash(name)
   id = @names.add(name)
   @table.insert(id, hash)
@@ -95,6 +116,7 @@ pub fn NameIndex.remove(edit self, id: RecordId) -> Bool {
   claim result == ((old self).name(id) is not none)
   claim @name(id) is none and @ids_used() == (old self).ids_used()
   claim every other: RecordId { other == id or @name(other) == (old self).name(other) }
+  claim identical(@approved(), (old self).approved())
 
   if not @names.remove(id) { return false }
   @table.remove(id)
@@ -105,12 +127,38 @@ pub fn NameIndex.remove(edit self, id: RecordId) -> Bool {
 // spellings come first, and each kind is in the order that it was added.
 pub fn NameIndex.search(self, query: Str) -> List<Match> {
   from self
+  claim every id: RecordId { result.any(found => found.id == id) == @is_match(id, query) }
+  claim result.all_distinct(found => found.id)
   claim every found in result { @name(found.id) == found.name }
   claim every found in result { found.is_exact == (found.name == query) }
   claim every at in 1..result.size { result[at - 1].is_exact or not result[at].is_exact }
+  claim result.strictly_sorted(is_listed_before)
+
+  prove every id: RecordId {
+    if @name(id) is some(name) {
+      @is_match(id, query) == (@equivalences.forms(name) == @equivalences.forms(query))
+    }
+  } by {
+    if @name(id) is some(stored) {
+      equivalences.forms_tell_names_apart(@equivalences, stored, query)
+    }
+  }
 
   var matches = List<Match>()
   for id in @table.records(@hash(query)) {
+    invariant _rest.remaining().all(later => @names.has(later))
+    invariant every other: RecordId {
+      matches.any(found => found.id == other)
+        == (@is_match(other, query) and not _rest.remaining().has(other))
+    }
+
+    invariant matches.all_distinct(found => found.id)
+    invariant every found in matches {
+      @name(found.id) == found.name and found.is_exact == (found.name == query)
+    }
+
+    decreases _rest.remaining().size
+
     name = @filed_name(id)
     is_exact = name == query
     if is_exact
@@ -123,6 +171,10 @@ pub fn NameIndex.search(self, query: Str) -> List<Match> {
   matches
 }
 
+spec fn is_listed_before(first: Match, second: Match) -> Bool {
+  if first.is_exact == second.is_exact { first.id < second.id } else { first.is_exact }
+}
+
 // An id has 32 bits, so every exact spelling ranks before every variant.
 fn rank(found: Match) -> Int {
   Int(found.id) + if found.is_exact { 0 } else { 1 << 32 }
@@ -133,6 +185,11 @@ pub fn NameIndex.approved_pairs(self) -> List<(Text, Text)> { @equivalences.pair
 
 // Approves or withdraws a pair of variants, and rehashes only the records that it affects.
 pub fn NameIndex.apply(edit self, change: Change) -> Effect fails Refusal {
+  claim succeeds == change.is_valid((old self).approved())
+  claim if succeeds {
+    identical(@approved(), change.applied_to((old self).approved()))
+  }
+
   claim if fails { identical(self, old self) }
   claim every id: RecordId { @name(id) == (old self).name(id) }
   claim @ids_used() == (old self).ids_used()
@@ -140,12 +197,25 @@ pub fn NameIndex.apply(edit self, change: Change) -> Effect fails Refusal {
   plan = @plan(change)
   affected = if plan.regrouping is some(regrouping) { @affected_by(regrouping) } else { [] }
   @equivalences.apply(plan)
+  prove every id: RecordId {
+    if @names.get(id) is some(name) and not affected.has(id) {
+      @equivalences.forms(name) == (old @equivalences).forms(name)
+    }
+  }
+
   @table.move_all(hash_all(affected, @names, @equivalences, @seed))
   if plan.regrouping is none { :still_equal } else { :rehashed(affected.size) }
 }
 
 // This takes the index's parts, since it's called while the table is out of date.
 fn hash_all(ids: [RecordId], stored: Names, variants: Equivalences, seed: u64) -> List<Hashed> {
+  claim result.size == ids.size
+  claim every at, id in ids {
+    result[at].id == id
+      and stored.get(id) is some(name)
+      and result[at].hash == standardized.hash_of(variants.forms(name), seed)
+  }
+
   ids.map(id => {
     name = stored.get(id) else panic("every affected record has a name")
     Hashed { id, hash: standardized.hash(name, seed, character => variants.standard(character)) }
@@ -200,6 +270,8 @@ fn in_order(take ids: List<RecordId>) -> List<RecordId> {
 }
 
 fn NameIndex.hash(self, name: Str) -> u32 {
+  claim result == standardized.hash_of(@equivalences.forms(name), @seed)
+
   standardized.hash(name, @seed, character => @equivalences.standard(character))
 }
 

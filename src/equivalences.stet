@@ -107,6 +107,15 @@ pub fn Equivalences.standard(self, character: Character) -> Standard {
   standard_in(@standards, character)
 }
 
+// The standard form of each of a name's characters.
+pub spec fn Equivalences.forms(self, name: Str) -> [Standard] {
+  characters_of(name).map(character => @standard(character))
+}
+
+pub proof fn forms_tell_names_apart(list: Equivalences, first: Str, second: Str) {
+  claim (list.forms(first) == list.forms(second)) == list.approved.equates(first, second)
+}
+
 // Returns each approved pair once, in order of code points.
 pub fn Equivalences.pairs(self) -> List<(Text, Text)> {
   var spelled = List<(Text, Text)>()
