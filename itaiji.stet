@@ -171,7 +171,7 @@ pub fn NameIndex.search(self, query: Str) -> List<Match> {
   matches
 }
 
-spec fn is_listed_before(first: Match, second: Match) -> Bool {
+pub spec fn is_listed_before(first: Match, second: Match) -> Bool {
   if first.is_exact == second.is_exact { first.id < second.id } else { first.is_exact }
 }
 

@@ -20,6 +20,12 @@ pub spec fn Pairs.has(self, first: Character, second: Character) -> Bool {
   @set.has((first, second)) or @set.has((second, first))
 }
 
+pub spec fn Pairs.is_same_as(self, other: Pairs) -> Bool {
+  every a: Character {
+    every b: Character { @has(a, b) == other.has(a, b) }
+  }
+}
+
 // The same pairs, except that this one is approved, or isn't.
 pub spec fn Pairs.setting(self, first: Character, second: Character, is_approved: Bool) -> Pairs {
   opaque
@@ -171,6 +177,14 @@ pub proof fn more_pairs_link_more(fewer: Pairs, more: Pairs) {
       if fewer.has_path(path, start, end) { more.has_path(path, start, end) }
     }
   }
+}
+
+pub proof fn same_pairs_equate_the_same(pairs: Pairs, same: Pairs, first: Str, second: Str) {
+  require pairs.is_same_as(same)
+  claim pairs.equates(first, second) == same.equates(first, second)
+
+  more_pairs_link_more(pairs, same)
+  more_pairs_link_more(same, pairs)
 }
 
 // One more pair joins the classes of its two characters, and leaves every other class alone.
