@@ -193,8 +193,26 @@ pub fn NameIndex.apply(edit self, change: Change) -> Effect fails Refusal {
   claim if fails { identical(self, old self) }
   claim every id: RecordId { @name(id) == (old self).name(id) }
   claim @ids_used() == (old self).ids_used()
+  claim if succeeds {
+    (result is :still_equal) == change.is_redundant((old self).approved())
+  }
+
+  // It only touches the records that the change affects, and it reports all the work that it does.
+  claim before HashTable.remove(_, id) { (old self).is_moved(id, change) }
+  claim before HashTable.insert(_, id, _) { (old self).is_moved(id, change) }
+  claim if succeeds {
+    count = if result is :rehashed(moved) { moved } else { 0 }
+    HashTable.insert.calls.size == count and standardized.hash.calls.size == count
+  }
+
+  // Whatever the plan says, a name that has no form of either character never moves.
+  claim before HashTable.remove(_, id) {
+    change.pair() is some((first, second))
+      and ((old self).has_form_of(id, first) or (old self).has_form_of(id, second))
+  }
 
   plan = @plan(change)
+  proof pairs.more_pairs_link_more(@approved().setting(plan.first, plan.second, false), @approved())
   affected = if plan.regrouping is some(regrouping) { @affected_by(regrouping) } else { [] }
   @equivalences.apply(plan)
   prove every id: RecordId {
@@ -224,6 +242,15 @@ fn hash_all(ids: [RecordId], stored: Names, variants: Equivalences, seed: u64) -
 
 fn NameIndex.plan(self, change: Change) -> Plan fails Refusal {
   @equivalences.plan(change, character => @occurrences.count(character))
+}
+
+spec fn NameIndex.has_form_of(self, id: RecordId, character: Character) -> Bool {
+  @name(id) is some(name) and characters_of(name).any(form => @approved().links(character, form))
+}
+
+spec fn NameIndex.is_moved(self, id: RecordId, change: Change) -> Bool {
+  plan = @plan(change) catch _ { return false }
+  plan.regrouping is some(regrouping) and @is_affected(id, regrouping)
 }
 
 spec fn NameIndex.is_affected(self, id: RecordId, regrouping: Regrouping) -> Bool {

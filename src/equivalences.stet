@@ -34,6 +34,12 @@ pub spec fn Change.applied_to(self, approved: Pairs) -> Pairs {
   approved.setting(first, second, self is :approve(_, _))
 }
 
+// True if the two characters are equal both before and after the change.
+pub spec fn Change.is_redundant(self, approved: Pairs) -> Bool {
+  (first, second) = @pair() else return false
+  approved.links(first, second) and @applied_to(approved).links(first, second)
+}
+
 // A withdrawal of a pair that isn't on the list is refused, or a clerk who mistyped it would
 // believe that the real pair was gone.
 pub type Refusal = not_one_character(Text) | same_character | not_approved
@@ -202,6 +208,9 @@ pub fn Equivalences.plan(self, change: Change, cost: fn(Character) -> Int) -> Pl
   }
 
   claim if succeeds { @is_right(result) }
+  claim if succeeds {
+    (result.regrouping is none) == change.is_redundant(@approved)
+  }
 
   (first, second) = parse_pair(change)
   is_approval = change is :approve(_, _)
@@ -215,6 +224,7 @@ pub fn Equivalences.plan(self, change: Change, cost: fn(Character) -> Int) -> Pl
     pairs.links_pair(@approved, first, second)
     pairs.links_pair(after, first, second)
     pairs.links_back(apart, second, first)
+    if not @approved.has(first, second) { pairs.more_pairs_link_more(@approved, apart) }
   }
 
   first_class = @class_without_pair(first, second, proof_only(apart))
