@@ -144,6 +144,15 @@ test "a preview isn't misled by names whose hashes would collide" {
   expect index.previewed(:withdraw("高", "髙")) == []
 }
 
+test "a preview lists an overlap once, even if another name would move to its old hash" {
+  (first, second) = ("高髙高髙髙髙髙高高高髙髙高髙高髙髙高", "高高高髙髙髙髙髙髙髙高髙髙高髙高高高")
+  index = index_of([first, second, "髙下毫亷", "高田"])
+
+  // These three came from a search of billions of names, so a new hash function needs new ones.
+  expect index.hash(first) == index.hash(second) and index.hash(first) == index.hash("高下毫亷")
+  expect index.previewed(:approve("高", "髙")) == ["0 | 1"]
+}
+
 test "a preview refuses what a change would, and says why" {
   (change, message) = each(
     (Change.approve("高橋", "髙"), "\"高橋\" isn't exactly one character"),

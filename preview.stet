@@ -30,21 +30,22 @@ pub fn NameIndex.preview(self, change: Change) -> Preview fails Refusal {
   for run in affected.chunks_by(record => record.hash) {
     var candidates = run.map(record => record.id)
     for id in @table.records(run[0].hash) { candidates.push(id) }
-    overlaps.append(overlaps_among(in_order(candidates), joined, apart))
+    overlaps.append(overlaps_among(in_order(candidates), run[0].hash, joined, apart))
   }
 
   overlaps.sort_by(overlap => overlap.groups[0][0].id)
   Preview { effect: :rehashed(affected.size), overlaps }
 }
 
-// The candidates share a hash, which may be by chance, so they're grouped by their whole names.
-fn overlaps_among(candidates: [RecordId], joined: View, apart: View) -> List<Overlap> {
+// The candidates share a hash, which may be by chance, so they're grouped by their whole names. Any
+// that only have this hash until the change are left out, since their own new hash lists them.
+fn overlaps_among(candidates: [RecordId], hash: u32, joined: View, apart: View) -> List<Overlap> {
   var overlaps = List<Overlap>()
   if candidates.size < 2 { return overlaps }
 
   for equal in joined.groups(candidates) {
     groups = apart.groups(equal)
-    if groups.size > 1 {
+    if groups.size > 1 and joined.hash(equal[0]) == hash {
       overlaps.push(Overlap { groups: groups.map(ids => apart.index.records(ids)) })
     }
   }
