@@ -2,6 +2,9 @@
 
 pub module
 
+must only panic explicitly
+must terminate
+
 part preview
 
 import ./src/characters { characters, characters_of }
@@ -11,17 +14,15 @@ import ./src/names { Names }
 import ./src/occurrences { Occurrences }
 import ./src/pairs
 import ./src/standardized
-import ./src/pairs
-
-pub type Character = characters.Character
-
-// A list of approved pairs, which only claims can use.
-pub type Pairs = pairs.Pairs
 
 pub type RecordId = names.RecordId
 pub type Full = names.Full
 pub type Change = equivalences.Change
 pub type Refusal = equivalences.Refusal
+
+// The claims describe the approved pairs by these. No call takes or returns one.
+pub type Character = characters.Character
+pub type Pairs = pairs.Pairs
 
 // `rehashed` counts the records that a change moves. `still_equal` means that its two characters
 // are equal both before and after it, as when other pairs still link a pair that's withdrawn.
@@ -103,6 +104,9 @@ pub fn NameIndex.add(edit self, name: Str) -> RecordId fails Full {
 
   claim identical(@approved(), (old self).approved())
 
+  // The exception is for a count of records, which would have to pass 2^56.
+  claim never panics except [Occurrences.list_once]
+
   hash = @hash(name)
   id = @names.add(name)
   @table.insert(id, hash)
@@ -117,6 +121,7 @@ pub fn NameIndex.remove(edit self, id: RecordId) -> Bool {
   claim @name(id) is none and @ids_used() == (old self).ids_used()
   claim every other: RecordId { other == id or @name(other) == (old self).name(other) }
   claim identical(@approved(), (old self).approved())
+  claim never panics
 
   if not @names.remove(id) { return false }
   @table.remove(id)
@@ -133,6 +138,7 @@ pub fn NameIndex.search(self, query: Str) -> List<Match> {
   claim every found in result { found.is_exact == (found.name == query) }
   claim every at in 1..result.size { result[at - 1].is_exact or not result[at].is_exact }
   claim result.strictly_sorted(is_listed_before)
+  claim never panics
 
   prove every id: RecordId {
     if @name(id) is some(name) {
@@ -196,6 +202,9 @@ pub fn NameIndex.apply(edit self, change: Change) -> Effect fails Refusal {
   claim if succeeds {
     (result is :still_equal) == change.is_redundant((old self).approved())
   }
+
+  // The exception is for a count of withdrawals, which would have to pass 2^56.
+  claim never panics except [Equivalences.apply]
 
   // It only touches the records that the change affects, and it reports all the work that it does.
   claim before HashTable.remove(_, id) { (old self).is_moved(id, change) }

@@ -61,6 +61,7 @@ pub fn NameIndex.preview(self, change: Change) -> Preview fails Refusal {
   spec without_pair = if is_approval { @approved() } else { change.applied_to(@approved()) }
 
   claim succeeds == change.is_valid(@approved())
+  claim never panics
   claim if succeeds {
     result.overlaps.all(overlap => @is_overlap(overlap, with_pair, without_pair))
   }

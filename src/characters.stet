@@ -44,6 +44,8 @@ pub fn Character.spelling(self) -> Text {
 }
 
 fn code_point(number: Int) -> Char {
+  require 0 <= number < 1 << code_point_bits
+
   Char.of(u32(number)) else panic("a Character is made of code points")
 }
 

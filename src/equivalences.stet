@@ -69,7 +69,7 @@ type Partners = Map<Character, Set<Character>>
 pub type Equivalences {
   partners: Partners,
   standards: Map<Character, Standard>,
-  unused_standard: Standard,
+  splits: Size,
   pub readonly approved: ProofOnly<Pairs>,
 }
   claim every a: Character {
@@ -81,7 +81,9 @@ pub type Equivalences {
       (standard_in(@standards, a) == standard_in(@standards, b)) == @approved.links(a, b)
     }
   }
-  claim every character: Character { standard_in(@standards, character) < @unused_standard }
+  claim every character: Character {
+    u64(standard_in(@standards, character)) < code_limit + @splits
+  }
 
 fn are_partners(partners: Partners, first: Character, second: Character) -> Bool {
   partners.get(first) is some(others) and others.has(second)
@@ -101,17 +103,14 @@ pub fn Equivalences.new() -> Equivalences {
     pairs.stays_inside(Pairs.empty(), a, b, character => character == a)
   }
 
-  Equivalences {
-    partners: Map(),
-    standards: Map(),
-    unused_standard: Standard(code_limit),
-    approved: proof_only(Pairs.empty()),
-  }
+  Equivalences { partners: Map(), standards: Map(), splits: 0, approved: proof_only(Pairs.empty()) }
 }
 
 pub fn Equivalences.standard(self, character: Character) -> Standard {
   standard_in(@standards, character)
 }
+
+fn Equivalences.unused_standard(self) -> Standard { Standard(code_limit + @splits) }
 
 // The standard form of each of a name's characters.
 pub spec fn Equivalences.forms(self, name: Str) -> [Standard] {
@@ -155,7 +154,7 @@ pub spec fn Equivalences.is_right(self, plan: Plan) -> Bool {
   not apart.links(first, second)
     and plan.is_approval != @approved.has(first, second)
     and regrouping.before == @standard(moving)
-    and regrouping.after == (if plan.is_approval { @standard(staying) } else { @unused_standard })
+    and regrouping.after == (if plan.is_approval { @standard(staying) } else { @unused_standard() })
     and every character: Character {
       regrouping.characters.has(character) == apart.links(moving, character)
     }
@@ -233,7 +232,7 @@ pub fn Equivalences.plan(self, change: Change, cost: fn(Character) -> Int) -> Pl
   }
 
   second_class = @class_without_pair(second, first, proof_only(apart))
-  (moving, staying) = if first_class.sum(cost) < second_class.sum(cost) {
+  (moving, staying) = if total_cost(first_class, cost) < total_cost(second_class, cost) {
     (first_class, second)
   } else {
     (second_class, first)
@@ -242,10 +241,14 @@ pub fn Equivalences.plan(self, change: Change, cost: fn(Character) -> Int) -> Pl
   regrouping = Regrouping {
     characters: Set.of(moving),
     before: @standard(moving[0]),
-    after: if is_approval { @standard(staying) } else { @unused_standard },
+    after: if is_approval { @standard(staying) } else { @unused_standard() },
   }
 
   Plan { is_approval, first, second, regrouping }
+}
+
+fn total_cost(class: [Character], cost: fn(Character) -> Int) -> i128 {
+  class.sum(character => i128(cost(character)))
 }
 
 // Makes a change. Nothing else may have changed since it was planned.
@@ -270,7 +273,7 @@ pub fn Equivalences.apply(edit self, plan: Plan) {
   set_partner(edit @partners, plan.second, plan.first, plan.is_approval)
   regrouping = plan.regrouping else return
   regroup(edit @standards, regrouping)
-  if not plan.is_approval { @unused_standard += 1 }
+  if not plan.is_approval { @splits += 1 }
   prove every character: Character {
     standard_in(@standards, character) == (old self).standard_after(plan, character)
   }

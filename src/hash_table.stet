@@ -5,8 +5,6 @@
 // chain. So however many people share a name, one of them moves in constant time, and they don't
 // lengthen the probes for other names.
 
-must only panic explicitly
-
 import ./names { RecordId, no_record }
 import ./slots { Slots }
 

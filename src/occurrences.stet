@@ -4,8 +4,6 @@
 // Every character's records are in one shared list of blocks, and its blocks are chained from the
 // newest to the oldest.
 
-must only panic explicitly
-
 import ./characters { Character, characters, characters_of }
 import ./names { RecordId, no_record }
 

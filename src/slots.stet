@@ -1,8 +1,6 @@
 // The hash table's slots, which give the first record under each hash. Each distinct hash has one
 // slot, found by linear probing.
 
-must only panic explicitly
-
 import ./names { RecordId, no_record }
 
 const first_capacity = 8
