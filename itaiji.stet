@@ -203,6 +203,8 @@ pub fn NameIndex.apply(edit self, change: Change) -> Effect fails Refusal {
     (result is :still_equal) == change.is_redundant((old self).approved())
   }
 
+  claim if succeeds { result == (old self).effect_of(change) }
+
   // The exception is for a count of withdrawals, which would have to pass 2^56.
   claim never panics except [Equivalences.apply]
 
@@ -251,6 +253,12 @@ fn hash_all(ids: [RecordId], stored: Names, variants: Equivalences, seed: u64) -
 
 fn NameIndex.plan(self, change: Change) -> Plan fails Refusal {
   @equivalences.plan(change, character => @occurrences.count(character))
+}
+
+// What both `apply` and `preview` report.
+spec fn NameIndex.effect_of(self, change: Change) -> Effect fails Refusal {
+  regrouping = @plan(change).regrouping else return :still_equal
+  :rehashed(@affected_by(regrouping).size)
 }
 
 spec fn NameIndex.has_form_of(self, id: RecordId, character: Character) -> Bool {

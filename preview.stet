@@ -62,6 +62,7 @@ pub fn NameIndex.preview(self, change: Change) -> Preview fails Refusal {
 
   claim succeeds == change.is_valid(@approved())
   claim never panics
+  claim if succeeds { result.effect == @effect_of(change) }
   claim if succeeds {
     result.overlaps.all(overlap => @is_overlap(overlap, with_pair, without_pair))
   }

@@ -1,6 +1,6 @@
-// Rules that compare two indexes.
+// Rules that compare two indexes, or two calls.
 
-import ./itaiji { Match, NameIndex, RecordId, is_listed_before }
+import ./itaiji { Change, Match, NameIndex, RecordId, is_listed_before }
 import ./src/pairs
 
 // Whatever changes an index has been through, its searches give the same results as any other index
@@ -50,4 +50,13 @@ pub proof fn agrees_with_a_fresh_index(
 
 spec fn renumbered(found: Match, ids: [RecordId]) -> Match {
   Match { ..found, id: ids.get(Int(found.id)) else found.id }
+}
+
+// A preview is refused just when the change is, and otherwise has the effect that the change has.
+pub fn preview_foretells_the_effect(take index: NameIndex, change: Change) -> Bool {
+  claim result
+
+  foretold = some(index.preview(change).effect) catch _ { none }
+  effect = some(index.apply(change)) catch _ { none }
+  effect == foretold
 }
