@@ -1,6 +1,7 @@
-// Rules that compare two indexes, or two calls.
+// Rules that take more than one call's claims to state.
 
-import ./itaiji { Change, Match, NameIndex, RecordId, is_listed_before }
+import ./itaiji { Change, Character, Match, NameIndex, Pairs, RecordId, is_listed_before }
+import ./src/characters
 import ./src/pairs
 
 // Whatever changes an index has been through, its searches give the same results as any other index
@@ -59,4 +60,33 @@ pub fn preview_foretells_the_effect(take index: NameIndex, change: Change) -> Bo
   foretold = some(index.preview(change).effect) catch _ { none }
   effect = some(index.apply(change)) catch _ { none }
   effect == foretold
+}
+
+// Whatever the clerks approve or withdraw, a search for my own spelling finds me.
+pub proof fn nobody_is_lost(index: NameIndex, id: RecordId, name: Str) {
+  require index.name(id) == name
+  claim index.search(name).any(found => found.id == id and found.is_exact)
+
+  prove every character: Character { index.approved().links(character, character) } by {
+    pairs.links_itself(index.approved(), character)
+  }
+}
+
+// With no pairs approved, as when they've all been withdrawn, only the very same text matches.
+pub proof fn nothing_is_equal_without_approval(index: NameIndex, query: Str) {
+  require index.approved().is_same_as(Pairs.empty())
+  claim every found in index.search(query) { found.name == query }
+
+  prove every a: Character {
+    every b: Character {
+      if index.approved().links(a, b) { a == b }
+    }
+  } by {
+    pairs.stays_inside(index.approved(), a, b, character => character == a)
+  }
+
+  prove every found in index.search(query) { found.name == query } by {
+    prove index.is_match(found.id, query)
+    characters.characters_tell_texts_apart(found.name, query)
+  }
 }
