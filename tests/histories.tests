@@ -53,6 +53,7 @@ fn Both.fresh_index(self) -> NameIndex {
 fn Both.expect_agreement(self, queries: [Name]) {
   fresh = @fresh_index()
   expect @index.size() == @model.names.size
+  expect @index.approved_pairs() == @model.spelled_pairs()
   expect @index.approved_pairs() == fresh.approved_pairs()
   for id, name in @model.names { expect @index.name(id) == spell(name) }
 

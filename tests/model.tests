@@ -26,6 +26,12 @@ pub fn Model.toggle(edit self, first: Form, second: Form) {
   }
 }
 
+pub fn Model.spelled_pairs(self) -> List<(Text, Text)> {
+  spelled: List<(Text, Text)> =
+    @pairs.keys().map(((first, second)) => (spell([first]), spell([second])))
+  spelled.filter(((first, second)) => first < second).sorted()
+}
+
 pub fn Model.equal_forms(self, form: Form) -> List<Form> {
   var forms: List<Form> = [form], previous_size = 0
   while forms.size > previous_size {
