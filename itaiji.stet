@@ -140,6 +140,7 @@ pub fn NameIndex.search(self, query: Str) -> List<Match> {
   claim result.strictly_sorted(is_listed_before)
   claim never panics
 
+  // Every match has the query's standard forms, and so is filed under the query's hash.
   prove every id: RecordId {
     if @name(id) is some(name) {
       @is_match(id, query) == (@equivalences.forms(name) == @equivalences.forms(query))
@@ -152,17 +153,12 @@ pub fn NameIndex.search(self, query: Str) -> List<Match> {
 
   var matches = List<Match>()
   for id in @table.records(@hash(query)) {
-    invariant _rest.remaining().all(later => @names.has(later))
     invariant every other: RecordId {
       matches.any(found => found.id == other)
         == (@is_match(other, query) and not _rest.remaining().has(other))
     }
 
     invariant matches.all_distinct(found => found.id)
-    invariant every found in matches {
-      @name(found.id) == found.name and found.is_exact == (found.name == query)
-    }
-
     decreases _rest.remaining().size
 
     name = @filed_name(id)
@@ -293,13 +289,8 @@ fn NameIndex.affected_by(self, regrouping: Regrouping) -> List<RecordId> {
     @occurrences.append_to(edit ids, character)
   }
 
-  prove every id: RecordId {
-    if @names.has(id) { ids.has(id) == @is_affected(id, regrouping) }
-  }
-
   // A removed record stays listed under its characters.
   ids.retain(id => @names.has(id))
-  prove every id: RecordId { ids.has(id) == @is_affected(id, regrouping) }
   in_order(ids)
 }
 

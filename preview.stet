@@ -198,7 +198,6 @@ fn NameIndex.overlaps_of(self, affected: [RecordId], joined: View, apart: View) 
 
   var overlaps = List<Overlap>()
   for done, run in runs {
-    invariant overlaps.all(overlap => @is_overlap(overlap, joined.approved, apart.approved))
     invariant every id: RecordId {
       overlaps.count(overlap => overlap.has(id))
         <= Int(any at in 0..done { runs[at][0].hash == joined.hash_of(id) })

@@ -33,19 +33,12 @@ pub proof fn agrees_with_a_fresh_index(
 
   (matches, others) = (index.search(query), fresh.search(query))
   expected = others.map(found => renumbered(found, ids))
-  prove every found in others {
-    fresh.is_match(found.id, query) and matches.has(renumbered(found, ids))
-  }
 
   prove every found in matches { expected.has(found) } by {
     prove index.is_match(found.id, query) and ids.has(found.id)
-    if ids.find(found.id) is some(at) {
-      prove fresh.is_match(RecordId(at), query)
-      prove others.any(other => other.id == RecordId(at))
-    }
+    if ids.find(found.id) is some(at) { prove fresh.is_match(RecordId(at), query) }
   }
 
-  prove expected.strictly_sorted(is_listed_before)
   same_members_sorted(matches, expected, is_listed_before)
 }
 
@@ -67,9 +60,7 @@ pub proof fn nobody_is_lost(index: NameIndex, id: RecordId, name: Str) {
   require index.name(id) == name
   claim index.search(name).any(found => found.id == id and found.is_exact)
 
-  prove every character: Character { index.approved().links(character, character) } by {
-    pairs.links_itself(index.approved(), character)
-  }
+  prove every character: Character { index.approved().links(character, character) }
 }
 
 // With no pairs approved, as when they've all been withdrawn, only the very same text matches.
@@ -81,8 +72,6 @@ pub proof fn nothing_is_equal_without_approval(index: NameIndex, query: Str) {
     every b: Character {
       if index.approved().links(a, b) { a == b }
     }
-  } by {
-    pairs.stays_inside(index.approved(), a, b, character => character == a)
   }
 
   prove every found in index.search(query) { found.name == query } by {

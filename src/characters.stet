@@ -89,7 +89,6 @@ pub proof fn characters_tell_texts_apart(first: Str, second: Str) {
   claim (characters_of(first) == characters_of(second)) == (first == second)
 
   keeps_code_points(first, 0)
-  keeps_code_points(second, 0)
   utf8_back(first, second)
 }
 
@@ -106,7 +105,6 @@ proof fn keeps_code_points(text: Str, at: Int) {
 
   decodes_one(text, at)
   if text.bytes.decode_char(at) is some((_, base_size)) {
-    decodes_one(text, at + base_size)
     keeps_code_points(text, at + base_size)
     if text.bytes.decode_char(at + base_size) is some((_, mark_size)) {
       keeps_code_points(text, at + base_size + mark_size)

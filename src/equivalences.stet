@@ -100,7 +100,6 @@ pub fn Equivalences.new() -> Equivalences {
     every b: Character { Pairs.empty().links(a, b) == (a == b) }
   } by {
     pairs.links_itself(Pairs.empty(), a)
-    pairs.stays_inside(Pairs.empty(), a, b, character => character == a)
   }
 
   Equivalences { partners: Map(), standards: Map(), splits: 0, approved: proof_only(Pairs.empty()) }
@@ -193,7 +192,6 @@ pub proof fn regroups_rightly(list: Equivalences, plan: Plan, a: Character, b: C
     pairs.shares_class(after, first, a, b)
     pairs.shares_class(after, second, a, b)
     pairs.links_chain(after, first, second, a)
-    pairs.links_chain(after, first, second, b)
   }
 }
 

@@ -145,7 +145,6 @@ pub proof fn links_back(pairs: Pairs, start: Character, end: Character) {
     links_chain(pairs, b, a, start)
   }
 
-  links_itself(pairs, start)
   stays_inside(pairs, start, end, character => pairs.links(character, start))
 }
 
@@ -155,10 +154,7 @@ pub proof fn shares_class(pairs: Pairs, start: Character, a: Character, b: Chara
   claim if pairs.links(start, b) { pairs.links(a, b) == pairs.links(start, a) }
 
   links_back(pairs, start, a)
-  links_back(pairs, a, b)
   links_chain(pairs, start, a, b)
-  links_chain(pairs, a, start, b)
-  links_chain(pairs, start, b, a)
 }
 
 pub proof fn more_pairs_link_more(fewer: Pairs, more: Pairs) {
@@ -172,19 +168,12 @@ pub proof fn more_pairs_link_more(fewer: Pairs, more: Pairs) {
     every end: Character {
       if fewer.links(start, end) { more.links(start, end) }
     }
-  } by {
-    prove every path: Path {
-      if fewer.has_path(path, start, end) { more.has_path(path, start, end) }
-    }
   }
 }
 
 pub proof fn same_pairs_equate_the_same(pairs: Pairs, same: Pairs, first: Str, second: Str) {
   require pairs.is_same_as(same)
   claim pairs.equates(first, second) == same.equates(first, second)
-
-  more_pairs_link_more(pairs, same)
-  more_pairs_link_more(same, pairs)
 }
 
 // One more pair joins the classes of its two characters, and leaves every other class alone.
@@ -211,11 +200,6 @@ pub proof fn joins_two_classes(
     apart.links(start, end) or (is_start_joined and is_end_joined)
   } by {
     prove every a: Character { apart.links(a, a) } by { links_itself(apart, a) }
-    links_back(apart, start, first)
-    links_back(apart, start, second)
-    class_is_closed(apart, start)
-    class_is_closed(apart, first)
-    class_is_closed(apart, second)
     stays_inside(
       joined,
       start,
@@ -226,10 +210,8 @@ pub proof fn joins_two_classes(
   }
 
   more_pairs_link_more(apart, joined)
-  links_itself(joined, first)
   links_one_more(joined, first, first, second)
   links_chain(joined, first, second, start)
   links_chain(joined, first, second, end)
   links_back(joined, first, start)
-  links_chain(joined, start, first, end)
 }

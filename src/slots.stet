@@ -135,7 +135,6 @@ pub fn Slots.remove(edit self, hash: u32) {
     invariant @slots.size == size and gap < size and at < size
     invariant @slots[gap].is_used() and not @slots[end].is_used()
     invariant steps(size, at, end) < steps(size, gap, end)
-    invariant @used == @slots.count(slot => slot.is_used())
     invariant has_no_gaps(@slots)
     invariant holds_only(@slots.with_item_at(gap, empty_slot), others)
     invariant holds_all(@slots.with_item_at(gap, empty_slot), others)
@@ -168,7 +167,6 @@ fn Slots.grow(edit self) {
 
   var larger = List.filled(@slots.size * 2, empty_slot)
   for done, slot in @slots {
-    invariant larger.size == @slots.size * 2
     invariant larger.count(each => each.is_used()) == @slots[..done].count(each => each.is_used())
     invariant holds_only(larger, @firsts) and has_no_repeats(larger) and has_no_gaps(larger)
     invariant every at, each in @slots {
@@ -195,7 +193,6 @@ fn probe(slots: [Slot], hash: u32) -> Size {
   spec end = first_empty(slots)
   var at = home(slots.size, hash)
   while slots[at].is_used() and slots[at].hash != hash {
-    invariant at < slots.size and not passes(start, end, at)
     invariant every passed, slot in slots {
       if passes(start, passed, at) { slot.is_used() and slot.hash != hash }
     }
