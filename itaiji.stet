@@ -5,7 +5,7 @@ pub module
 must only panic explicitly
 must terminate
 
-part preview
+part preview, src/overlaps, src/view, src/lemmas/preview
 
 import ./src/characters { characters, characters_of }
 import ./src/equivalences { Equivalences, Plan, Regrouping, Standard }

@@ -3,6 +3,8 @@
 // Registers write many forms of a kanji as a code point and a variation selector, and some systems
 // write a voiced kana as a code point and a voicing mark. Each of those pairs is one character.
 
+part lemmas/characters
+
 const code_point_bits = 21
 
 // Every character's code is less than this.
@@ -81,42 +83,5 @@ pub Characters is Iterator {
     }
 
     Character { code: Int(base) }
-  }
-}
-
-// Splitting loses nothing, so different texts never have the same characters.
-pub proof fn characters_tell_texts_apart(first: Str, second: Str) {
-  claim (characters_of(first) == characters_of(second)) == (first == second)
-
-  keeps_code_points(first, 0)
-  utf8_back(first, second)
-}
-
-spec fn Character.code_points(self) -> [Int] {
-  (base, mark) = (@code % (1 << code_point_bits), @code / (1 << code_point_bits))
-  if mark == 0 { [base] } else { [base, mark] }
-}
-
-proof fn keeps_code_points(text: Str, at: Int) {
-  require 0 <= at <= text.size
-  decreases text.size - at
-  claim characters_from(text, at).flat_map(character => character.code_points())
-    == utf8_chars(text.bytes[at..])
-
-  decodes_one(text, at)
-  if text.bytes.decode_char(at) is some((_, base_size)) {
-    keeps_code_points(text, at + base_size)
-    if text.bytes.decode_char(at + base_size) is some((_, mark_size)) {
-      keeps_code_points(text, at + base_size + mark_size)
-    }
-  }
-}
-
-proof fn decodes_one(text: Str, at: Int) {
-  require 0 <= at <= text.size
-  claim match text.bytes.decode_char(at) {
-    some((point, size)) =>
-      utf8_chars(text.bytes[at..]) == [Int(point)] + utf8_chars(text.bytes[at + size..])
-    none => utf8_chars(text.bytes[at..]).is_empty()
   }
 }

@@ -3,6 +3,8 @@
 // Characters are equal when a path of approved pairs links them. The pairs themselves are kept, and
 // not just their classes, since a withdrawal has to know whether another path is left.
 
+part lemmas/equivalences
+
 import ./characters { Character, characters_of, code_limit }
 import ./pairs { Pairs, is_same_pair }
 
@@ -64,8 +66,8 @@ pub data Plan { is_approval: Bool, first: Character, second: Character, regroupi
 type Partners = Map<Character, Set<Character>>
 
 // Each pair is in `partners` both ways round. A character that isn't in `standards` has its own
-// code as its standard form, and the forms that withdrawals need are numbered from above all the
-// codes.
+// code as its standard form, and each withdrawal that splits a class takes the next form above all
+// the codes.
 pub type Equivalences {
   partners: Partners,
   standards: Map<Character, Standard>,
@@ -116,10 +118,6 @@ pub spec fn Equivalences.forms(self, name: Str) -> [Standard] {
   characters_of(name).map(character => @standard(character))
 }
 
-pub proof fn forms_tell_names_apart(list: Equivalences, first: Str, second: Str) {
-  claim (list.forms(first) == list.forms(second)) == list.approved.equates(first, second)
-}
-
 // Returns each approved pair once, in order of code points.
 pub fn Equivalences.pairs(self) -> List<(Text, Text)> {
   var spelled = List<(Text, Text)>()
@@ -165,34 +163,6 @@ pub spec fn Equivalences.standard_after(self, plan: Plan, character: Character) 
   }
 
   @standard(character)
-}
-
-// The standard forms that a plan leads to stand for the pairs that it leads to.
-pub proof fn regroups_rightly(list: Equivalences, plan: Plan, a: Character, b: Character) {
-  require list.is_right(plan)
-  claim (list.standard_after(plan, a) == list.standard_after(plan, b))
-    == plan.applied_to(list.approved).links(a, b)
-
-  (before, after) = (list.approved, plan.applied_to(list.approved))
-  Plan { first, second, .. } = plan
-  if plan.is_approval {
-    pairs.joins_two_classes(before, after, first, second, a, b)
-    if not before.has(first, second) {
-      pairs.more_pairs_link_more(before, before.setting(first, second, false))
-      pairs.more_pairs_link_more(before.setting(first, second, false), before)
-    }
-  } else {
-    pairs.more_pairs_link_more(after, before)
-    if before.has(first, second) {
-      pairs.joins_two_classes(after, before, first, second, a, b)
-    } else {
-      pairs.more_pairs_link_more(before, after)
-    }
-
-    pairs.shares_class(after, first, a, b)
-    pairs.shares_class(after, second, a, b)
-    pairs.links_chain(after, first, second, a)
-  }
 }
 
 // Works out what a change would do. Of the two classes that it joins or parts, the one whose
