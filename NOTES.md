@@ -12,7 +12,7 @@
 4. Exact spellings are listed before variant matches.
 5. After any change to the equivalences, searches give the same results as a freshly built index.
 6. A change moves only entries that contain a character that it affects.
-7. A preview shows exactly the names that the change would make indistinguishable, and changes nothing.
+7. A preview shows exactly the names that the change would make indistinguishable, once each, and changes nothing.
 
 ## Other rules
 - A pair is the same either way round. Approving it again changes nothing, and one withdrawal removes it.

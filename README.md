@@ -54,16 +54,26 @@ These times are for a million invented names, on one core. To measure your own, 
 | Previewing, approving or withdrawing an average pair | 0.4 to 0.5 ms |
 
 ## What's proved and what's tested
-These are proved, for every call that returns:
+Here two names are *equal* if a path of approved pairs links each character of one to the character at the same place in the other. src/pairs.stet defines that, without any hash or table.
+
+These are proved, for every index, seed and history of changes:
 - A name reads back exactly as it was added. Approving or withdrawing a pair never alters it, and nor does adding or removing another record.
 - Each name that's added gets an id that no other record has had, even if their names are the same. Adding fails only when the ids have run out.
-- Whatever a search finds has its record's original spelling, is marked as exact just when that's the query, and is listed with exact spellings first. Which records it finds is only tested.
-- A change that's refused leaves the index as it was.
+- A search finds every record whose name is equal to the query, once each, and no others. Each has its original spelling, and is marked as exact just when that's the query. Exact spellings come first, and each kind is in the order that it was added.
+- A search for a record's own spelling always finds it. With no pairs approved, a search finds only the very same text.
+- After any changes, searches give the same results as a freshly built index with the same pairs and names, apart from the gaps that removed records leave in the ids.
+- A change is accepted just if it names two different characters and, for a withdrawal, that pair is approved. It then approves or withdraws that pair and no other. A change that's refused leaves the index as it was.
+- A change moves only records that have a character from one of the two classes that it joins or parts. The count that it reports is the number of names that it hashes, and of records that it files again.
+- A preview is refused just when the change would be, and otherwise reports the same effect. It lists exactly the records that the change would join or set apart, once each and in the right groups.
+- Every call ends, and every position in the two flat tables is in range. `search`, `preview` and `remove` never panic, and `add` and `apply` only would if a count passed 2^56.
 
-These are only tested, against a plain model that compares names one by one:
-- A search finds every name that's equal to the query, once each, and no others.
-- After any change, searches give the same results as a freshly built index.
-- A change moves only the records that have a character from one side of it.
-- A preview lists exactly the names that the change then joins or sets apart.
+The proofs trust Stet's own library, and assume that memory doesn't run out. They say nothing about speed, or about how well the hash spreads names. `stet prove --list-claims` lists the claims.
 
-The model runs through random histories, and every history of four changes among four characters. Other tests cover which changes are refused, names whose hashes collide, and a register of 200,000 names. Positions in the two flat tables are checked at run time.
+These are only tested:
+- Where one character ends and the next begins, including which marks belong to the character before them. The claims use the same rule as the code. What's proved is that splitting loses nothing.
+- That it's the less used class that moves, and the second character's in a tie.
+- The order of a preview's overlaps, groups and records.
+- Which reason a refusal gives.
+- What `approved_pairs` lists. That each of its characters can be spelled is checked at run time.
+
+The tests also run the index beside a plain model that compares names one by one, through random histories and every history of four changes among four characters. Others cover which records a change really touches, names whose hashes collide, and a register of 200,000 names.
