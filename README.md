@@ -67,7 +67,7 @@ These are proved, for every index, seed and history of changes:
 - A preview is refused just when the change would be, and otherwise reports the same effect. It lists exactly the records that the change would join or set apart, once each and in the right groups.
 - Every call ends, and every position in the two flat tables is in range. `search`, `preview` and `remove` never panic, and `add` and `apply` only would if a count passed 2^56.
 
-The proofs trust Stet's own library, and assume that memory doesn't run out. They say nothing about speed, or about how well the hash spreads names. `stet prove --list-claims` lists the claims.
+The proofs trust Stet's own library, and assume that memory doesn't run out. They say nothing about speed, or about how well the hash spreads names. `stet prove --list-claims` lists the claims. A program that imports the package proves some of them again, which adds 30 to 90 seconds to its first `stet prove`.
 
 These are only tested:
 - Where one character ends and the next begins, including which marks belong to the character before them. The claims use the same rule as the code. What's proved is that splitting loses nothing.
@@ -76,4 +76,4 @@ These are only tested:
 - Which reason a refusal gives.
 - What `approved_pairs` lists. That each of its characters can be spelled is checked at run time.
 
-The tests also run the index beside a plain model that compares names one by one, through random histories and every history of four changes among four characters. Others cover which records a change really touches, names whose hashes collide, and a register of 200,000 names.
+The tests also run the index beside a plain model that compares names one by one, through random histories and every history of four changes among four characters. Others cover which records a change really touches, names whose hashes collide, and a register of 200,000 names. slow/importer.sh proves and runs the example above as a project of its own. The gate leaves that out, so run it from this folder after changing a claim.

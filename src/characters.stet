@@ -15,11 +15,12 @@ pub type Character { pub readonly code: Int } where 0 <= code < code_limit
 
 pub spec fn characters_of(text: Str) -> [Character] { characters_from(text, 0) }
 
-// The characters of a text, starting from a byte offset.
+// The characters of a text, starting from a byte offset. Every real text is within the size limit,
+// but a program that imports this package can't prove its claims unless that's tested here.
 spec fn characters_from(text: Str, at: Int) -> [Character] {
   decreases text.size - at
 
-  if not 0 <= at < text.size { return [] }
+  if not 0 <= at < text.size <= Size.max_items() { return [] }
   (base, base_size) = text.bytes.decode_char(at) else return []
   if text.bytes.decode_char(at + base_size) is some((mark, mark_size)) and is_mark(mark) {
     marked = Character { code: Int(base) + (Int(mark) << code_point_bits) }

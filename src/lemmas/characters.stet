@@ -4,6 +4,7 @@ part of characters
 
 // Splitting loses nothing, so different texts never have the same characters.
 pub proof fn characters_tell_texts_apart(first: Str, second: Str) {
+  require first.size <= Size.max_items(), second.size <= Size.max_items()
   claim (characters_of(first) == characters_of(second)) == (first == second)
 
   keeps_code_points(first, 0)
@@ -16,7 +17,7 @@ spec fn Character.code_points(self) -> [Int] {
 }
 
 proof fn keeps_code_points(text: Str, at: Int) {
-  require 0 <= at <= text.size
+  require 0 <= at <= text.size <= Size.max_items()
   decreases text.size - at
   claim characters_from(text, at).flat_map(character => character.code_points())
     == utf8_chars(text.bytes[at..])
@@ -31,7 +32,7 @@ proof fn keeps_code_points(text: Str, at: Int) {
 }
 
 proof fn decodes_one(text: Str, at: Int) {
-  require 0 <= at <= text.size
+  require 0 <= at <= text.size <= Size.max_items()
   claim match text.bytes.decode_char(at) {
     some((point, size)) =>
       utf8_chars(text.bytes[at..]) == [Int(point)] + utf8_chars(text.bytes[at + size..])
