@@ -194,10 +194,11 @@ pub fn Equivalences.plan(self, change: Change, cost: fn(Character) -> Int) -> Pl
     if not @approved.has(first, second) { pairs.more_pairs_link_more(@approved, apart) }
   }
 
+  still_equal = Plan { is_approval, first, second, regrouping: none }
+  if is_approval and @standard(first) == @standard(second) { return still_equal }
+
   first_class = @class_without_pair(first, second, proof_only(apart))
-  if first_class.has(second) or (is_approval and @is_approved(first, second)) {
-    return Plan { is_approval, first, second, regrouping: none }
-  }
+  if first_class.has(second) { return still_equal }
 
   second_class = @class_without_pair(second, first, proof_only(apart))
   (moving, staying) = if total_cost(first_class, cost) < total_cost(second_class, cost) {
@@ -286,7 +287,7 @@ fn Equivalences.is_approved(self, first: Character, second: Character) -> Bool {
 }
 
 // Returns `start`, and then all that would be equal to it if its pair with `other` weren't
-// approved. `apart` has all the other pairs.
+// approved. It stops early if it finds `other` among those. `apart` has all the other pairs.
 fn Equivalences.class_without_pair(
   self,
   start: Character,
@@ -300,12 +301,15 @@ fn Equivalences.class_without_pair(
   }
 
   claim result.first() == start
-  claim every character: Character { result.has(character) == apart.links(start, character) }
+  claim result.has(other) == apart.links(start, other)
+  claim if not result.has(other) {
+    every character: Character { result.has(character) == apart.links(start, character) }
+  }
 
   proof pairs.links_itself(apart, start)
   proof pairs.class_is_closed(apart, start)
   var class: List<Character> = [start], seen = Set.of(class), at = 0
-  while at < class.size {
+  while at < class.size and not seen.has(other) {
     invariant 0 <= at <= class.size and @is_partial_class(class, seen, start, apart)
     invariant every done in class[..at] {
       every next: Character {
@@ -336,9 +340,11 @@ fn Equivalences.class_without_pair(
   }
 
   prove every character: Character {
-    if apart.links(start, character) { seen.has(character) }
+    if apart.links(start, character) and not seen.has(other) { seen.has(character) }
   } by {
-    pairs.stays_inside(apart, start, character, member => seen.has(member))
+    if not seen.has(other) {
+      pairs.stays_inside(apart, start, character, member => seen.has(member))
+    }
   }
 
   class

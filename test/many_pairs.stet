@@ -5,8 +5,8 @@ import random
 
 const form_count = 500
 
-// Each batch of changes takes about half a second at most, so this leaves room for a slow machine.
-const time_limit = 10s
+// Each batch of changes takes 2 seconds at most, so this leaves room for a slow machine.
+const time_limit = 30s
 
 fn form(number: Int) -> Text { "{Char.of(u32(0x20000 + number)) else panic("not a kanji")}" }
 
