@@ -8,6 +8,7 @@ must terminate
 part preview, src/overlaps, src/view, src/lemmas/preview
 
 import ./src/characters { characters, characters_of }
+import ./src/counts
 import ./src/equivalences { Equivalences, Plan, Regrouping, Standard }
 import ./src/hash_table { HashTable, Hashed }
 import ./src/names { Names }
@@ -105,7 +106,7 @@ pub fn NameIndex.add(edit self, name: Str) -> RecordId fails Full {
   claim identical(@approved(), (old self).approved())
 
   // The exception is for a count of records, which would have to pass 2^56.
-  claim never panics except [Occurrences.list_once]
+  claim never panics except [counts.one_more]
 
   hash = @hash(name)
   id = @names.add(name)
@@ -202,7 +203,7 @@ pub fn NameIndex.apply(edit self, change: Change) -> Effect fails Refusal {
   claim if succeeds { result == (old self).effect_of(change) }
 
   // The exception is for a count of withdrawals, which would have to pass 2^56.
-  claim never panics except [Equivalences.apply]
+  claim never panics except [counts.one_more]
 
   // It only touches the records that the change affects, and it reports all the work that it does.
   claim before HashTable.remove(_, id) { (old self).is_moved(id, change) }

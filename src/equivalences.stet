@@ -6,6 +6,7 @@
 part lemmas/equivalences
 
 import ./characters { Character, characters_of, code_limit }
+import ./counts
 import ./pairs { Pairs, is_same_pair }
 
 // Equal characters share a standard form. It's just a number, and not one of the characters, so
@@ -242,7 +243,7 @@ pub fn Equivalences.apply(edit self, plan: Plan) {
   set_partner(edit @partners, plan.second, plan.first, plan.is_approval)
   regrouping = plan.regrouping else return
   regroup(edit @standards, regrouping)
-  if not plan.is_approval { @splits += 1 }
+  if not plan.is_approval { @splits = counts.one_more(@splits) }
   prove every character: Character {
     standard_in(@standards, character) == (old self).standard_after(plan, character)
   }

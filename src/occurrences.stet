@@ -5,6 +5,7 @@
 // newest to the oldest.
 
 import ./characters { Character, characters, characters_of }
+import ./counts
 import ./names { RecordId, no_record }
 
 // With its link, a block is then 64 bytes, the size of a cache line.
@@ -113,7 +114,7 @@ fn Occurrences.list_once(edit self, id: RecordId, character: Character) {
   }
 
   @blocks[chain.newest].ids[chain.size % block_capacity] = id
-  chain.size += 1
+  chain.size = counts.one_more(chain.size)
   prove every other: Character {
     if (old @chains).get(other) is some(was) { was.listed(@blocks) == was.listed(old @blocks) }
   } by {
