@@ -23,6 +23,20 @@ test "the code points on either side of the marks stand alone" {
   expect split("葛{other}") == ["葛", other]
 }
 
+test "no other code point in Unicode joins the character before it" {
+  var marks = List<Int>(), joining = List<Int>()
+  for (first, count) in [(0x3099, 2), (0xfe00, 16), (0xff9e, 2), (0xe0100, 240)] {
+    marks.append(List.filled_by(count, offset => first + offset))
+  }
+
+  for number in 0..=0x10ffff {
+    point = Char.of(u32(number)) else continue
+    if Character.parse("葛{point}") is not none { joining.push(number) }
+  }
+
+  expect joining == marks
+}
+
 test "a stray mark is kept as a character" {
   expect split("\u{e0100}葛") == ["\u{e0100}", "葛"]
   expect split("葛\u{e0100}\u{e0101}") == ["葛\u{e0100}", "\u{e0101}"]
