@@ -46,6 +46,14 @@ test "a search tells apart names whose hashes collide" {
   expect index.found_ids(first) == [0] and index.found_ids(second) == [1]
 }
 
+test "names that were chosen to collide under the default seed don't under another" {
+  (first, second) = colliding_names(NameIndex.new(), "高")
+  for bit in 0..64 {
+    index = NameIndex.new(seed: u64(1) << bit)
+    expect index.hash(first) != index.hash(second)
+  }
+}
+
 test "exact spellings come before variants that were added earlier" {
   var index = index_of(["髙橋", "高橋", "髙橋", "高橋"])
   _ = index.apply(:approve("高", "髙"))
