@@ -62,7 +62,7 @@ pub type NameIndex {
 // nobody can work out beforehand which names would collide and slow the index down.
 pub fn NameIndex.new(seed: u64 = 0) -> NameIndex {
   claim result.ids_used() == 0 and identical(result.approved(), Pairs.empty())
-  claim every id: RecordId { result.name(id) is none }
+  claim result.size() == 0 and every id: RecordId { result.name(id) is none }
 
   NameIndex {
     seed,
@@ -103,6 +103,7 @@ pub fn NameIndex.add(edit self, name: Str) -> RecordId fails Full {
     every other: RecordId { other == result or @name(other) == (old self).name(other) }
   }
 
+  claim if succeeds { @size() == (old self).size() + 1 }
   claim identical(@approved(), (old self).approved())
 
   // The exception is for a count of records, which would have to pass 2^56.
@@ -121,6 +122,7 @@ pub fn NameIndex.remove(edit self, id: RecordId) -> Bool {
   claim result == ((old self).name(id) is not none)
   claim @name(id) is none and @ids_used() == (old self).ids_used()
   claim every other: RecordId { other == id or @name(other) == (old self).name(other) }
+  claim @size() == (old self).size() - Int(result)
   claim identical(@approved(), (old self).approved())
   claim never panics
 
@@ -195,7 +197,7 @@ pub fn NameIndex.apply(edit self, change: Change) -> Effect fails Refusal {
 
   claim if fails { identical(self, old self) }
   claim every id: RecordId { @name(id) == (old self).name(id) }
-  claim @ids_used() == (old self).ids_used()
+  claim @ids_used() == (old self).ids_used() and @size() == (old self).size()
   claim if succeeds {
     (result is :still_equal) == change.is_redundant((old self).approved())
   }
