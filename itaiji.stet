@@ -212,7 +212,9 @@ pub fn NameIndex.apply(edit self, change: Change) -> Effect fails Refusal {
   claim before HashTable.insert(_, id, _) { (old self).is_moved(id, change) }
   claim if succeeds {
     count = if result is :rehashed(moved) { moved } else { 0 }
-    HashTable.insert.calls.size == count and standardized.hash.calls.size == count
+    Names.get.calls.size == count
+      and standardized.hash.calls.size == count
+      and HashTable.insert.calls.size == count
   }
 
   // Whatever the plan says, a name that has no form of either character never moves.
