@@ -40,10 +40,10 @@ demo/main.stet goes on to withdraw the pair. Run it with `stet build demo/main.s
 
 Pairs chain, so approving 斉 = 斎 and 斎 = 齋 makes all three equal. A kanji with a variation selector counts as one character, and so does a kana with a voicing mark. Nothing is normalized, so no two characters are equal until that's approved.
 
-The index lives in memory, so keep the names and pairs in your own storage. It gives out at most 4,294,967,295 ids, and a removed record's memory isn't freed until you build a new index.
+The index lives in memory, so keep the names and pairs in your own storage. It gives out at most 4,294,967,295 ids, and a removed record's memory isn't freed until you build a new index. A new index numbers its records from 0 again, so if any were removed, an id that you saved may then be someone else's.
 
 ## How it works
-Names are stored as written, in one buffer. A flat hash table files each record under the hash of its standardized characters, and a second flat table lists the records that contain each original character. When a change joins or parts two classes of characters, only the records of the less used class move.
+Names are stored as written, in one buffer. A flat hash table files each record under the hash of its standardized characters, and a second flat table lists the records that contain each original character. When a change joins or parts two classes of characters, only the records of the less used class move. Such a change also walks the pairs of both classes, so building one class of thousands of forms takes time in the square of their number.
 
 These times are for a million invented names, on one core. To measure your own, run `stet build test/large.stet -o tmp/large && tmp/large 1000000`.
 
@@ -58,12 +58,12 @@ Here two names are *equal* if a path of approved pairs links each character of o
 
 These are proved, for every index, seed and history of changes:
 - A name reads back exactly as it was added. Approving or withdrawing a pair never alters it, and nor does adding or removing another record.
-- Each name that's added gets an id that no other record has had, even if their names are the same. Adding fails only when the ids have run out.
+- Each name that's added gets an id that no other record has had, even if their names are the same. Adding fails only when the ids have run out. `size` is the number of records that have been added and not removed.
 - A search finds every record whose name is equal to the query, once each, and no others. Each has its original spelling, and is marked as exact just when that's the query. Exact spellings come first, and each kind is in the order that it was added.
 - A search for a record's own spelling always finds it. With no pairs approved, a search finds only the very same text.
 - After any changes, searches give the same results as a freshly built index with the same pairs and names, apart from the gaps that removed records leave in the ids.
 - A change is accepted just if it names two different characters and, for a withdrawal, that pair is approved. It then approves or withdraws that pair and no other. A change that's refused leaves the index as it was.
-- A change moves only records that have a character from one of the two classes that it joins or parts. The count that it reports is the number of names that it hashes, and of records that it files again.
+- A change moves only records that have a character from one of the two classes that it joins or parts. The count that it reports is the number of names that it reads and hashes, and of records that it files again.
 - A preview is refused just when the change would be, and otherwise reports the same effect. It lists exactly the records that the change would join or set apart, once each and in the right groups.
 - Every call ends, and every position in the two flat tables is in range. `search`, `preview` and `remove` never panic, and `add` and `apply` only would if a count passed 2^56.
 
@@ -74,6 +74,7 @@ These are only tested:
 - That it's the less used class that moves, and the second character's in a tie.
 - The order of a preview's overlaps, groups and records.
 - Which reason a refusal gives.
+- That the hash depends on the seed that you pass.
 - What `approved_pairs` lists. That each of its characters can be spelled is checked at run time.
 
-The tests also run the index beside a plain model that compares names one by one, through random histories and every history of four changes among four characters. Others cover which records a change really touches, names whose hashes collide, and a register of 200,000 names. slow/importer.sh proves and runs the example above as a project of its own. The gate leaves that out, so run it from this folder after changing a claim.
+The tests also run the index beside a plain model that compares names one by one, through random histories and every history of four changes among four characters. Others cover which records a change really touches, names whose hashes collide, a register of 200,000 names, and the time that it takes to approve and withdraw every pair of 500 forms. slow/importer.sh proves and runs the example above as a project of its own. The gate leaves that out, so run it from this folder after changing a claim.
