@@ -144,7 +144,6 @@ pub proof fn joins_two_classes(
 
   more_pairs_link_more(apart, joined)
   links_one_more(joined, first, first, second)
-  links_chain(joined, first, second, start)
   links_chain(joined, first, second, end)
   links_back(joined, first, start)
 }
