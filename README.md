@@ -40,6 +40,8 @@ demo/main.stet goes on to withdraw the pair. Run it with `stet build demo/main.s
 
 Pairs chain, so approving 斉 = 斎 and 斎 = 齋 makes all three equal. A kanji with a variation selector counts as one character, and so does a kana with a voicing mark. Nothing is normalized, so no two characters are equal until that's approved.
 
+A character has at most one such mark, and any other combining mark is a separate character. So Ō can't be approved as a variant of O with a combining macron.
+
 The index lives in memory, so keep the names and pairs in your own storage. It gives out at most 4,294,967,295 ids, and a removed record's memory isn't freed until you build a new index. A new index numbers its records from 0 again, so if any were removed, an id that you saved may then be someone else's.
 
 ## How it works
