@@ -1,0 +1,32 @@
+// Names and pairs that have voicing marks and variation selectors.
+
+import itaiji { NameIndex, Overlap, Record }
+
+fn index_of(spellings: [Str], seed: u64 = 0) -> NameIndex {
+  var index = NameIndex.new(seed)
+  for name in spellings { _ = index.add(name) }
+  index
+}
+
+fn found(index: NameIndex, query: Str) -> List<Text> {
+  index.search(query)
+    .map(record => "{record.id} {if record.is_exact { "exact" } else { "variant" }}")
+}
+
+test "a kana with a spacing voicing mark can be previewed, approved and withdrawn" {
+  var index = index_of(["ヤマダ", "ヤマタ゛"], seed: each(0, 1))
+  expect found(index, "ヤマダ") == ["0 exact"]
+
+  preview = index.preview(:approve("ダ", "タ゛"))
+  expect preview.effect == :rehashed(1)
+  expect preview.overlaps == [
+    Overlap { groups: [[Record { id: 0, name: "ヤマダ" }], [Record { id: 1, name: "ヤマタ゛" }]] },
+  ]
+
+  expect index.apply(:approve("ダ", "タ゛")) == :rehashed(1)
+  expect found(index, "ヤマダ") == ["0 exact", "1 variant"]
+  expect found(index, "ヤマタ゛") == ["1 exact", "0 variant"]
+
+  expect index.apply(:withdraw("ダ", "タ゛")) == :rehashed(1)
+  expect found(index, "ヤマダ") == ["0 exact"]
+}
