@@ -79,3 +79,35 @@ pub proof fn nothing_is_equal_without_approval(index: NameIndex, query: Str) {
     characters.characters_tell_texts_apart(found.name, query)
   }
 }
+
+// True if the text is one kana, by itself or with one voicing mark. These code points come from
+// Unicode's charts, and not from the code's own list of marks.
+pub spec fn is_one_kana(text: Str) -> Bool {
+  points = utf8_chars(text.bytes)
+  (points.size == 1 or (points.size == 2 and is_voicing_mark(points[1]))) and is_kana(points[0])
+}
+
+spec fn is_kana(point: Int) -> Bool {
+  is_hiragana = point is 0x3041..=0x3096 | 0x309d..=0x309f
+  is_katakana = point is 0x30a1..=0x30ff | 0x31f0..=0x31ff
+  is_half_width = point is 0xff66..=0xff9d
+  is_historic = point is 0x1aff0..=0x1b16f
+  is_hiragana or is_katakana or is_half_width or is_historic
+}
+
+spec fn is_voicing_mark(point: Int) -> Bool {
+  is_combining = point is 0x3099 | 0x309a
+  is_spacing = point is 0x309b | 0x309c
+  is_half_width = point is 0xff9e | 0xff9f
+  is_combining or is_spacing or is_half_width
+}
+
+// Any two kana can be approved as variants, whichever kind of voicing mark each has, if any.
+pub proof fn any_two_kana_can_be_approved(index: NameIndex, first: Str, second: Str) {
+  require is_one_kana(first), is_one_kana(second), first != second
+  claim Change.approve(first, second).is_valid(index.approved())
+
+  characters.makes_one_character(first)
+  characters.makes_one_character(second)
+  characters.characters_tell_texts_apart(first, second)
+}

@@ -30,3 +30,15 @@ test "a kana with a spacing voicing mark can be previewed, approved and withdraw
   expect index.apply(:withdraw("ダ", "タ゛")) == :rehashed(1)
   expect found(index, "ヤマダ") == ["0 exact"]
 }
+
+// The combining, spacing and half-width forms.
+const voicing_marks: List<Text> = ["\u{3099}", "\u{309a}", "゛", "゜", "ﾞ", "ﾟ"]
+
+test "approving a kana with any voicing mark joins that spelling and no other" {
+  kana = each("は", "ゝ", "ハ", "ㇷ", "ﾊ", "\u{1b09e}")
+  marks = voicing_marks + [""]
+  var index = index_of(marks.map(mark => "ア{kana}{mark}ラ")[..])
+  at = each(0..marks.size)
+  expect index.apply(:approve("バ", "{kana}{marks[at]}")) is :rehashed(_)
+  expect found(index, "アバラ") == ["{at} variant"]
+}

@@ -11,6 +11,25 @@ pub proof fn characters_tell_texts_apart(first: Str, second: Str) {
   utf8_back(first, second)
 }
 
+// One code point is one character, and so are two if the second is a mark.
+pub proof fn makes_one_character(text: Str) {
+  require text.size <= Size.max_items()
+
+  spec points = utf8_chars(text.bytes)
+  claim if points.size == 1
+      or (points.size == 2 and Char.of(u32(points[1])) is some(second) and is_mark(second)) {
+    characters_of(text).size == 1
+  }
+
+  decodes_one(text, 0)
+  if text.bytes.decode_char(0) is some((_, base_size)) {
+    decodes_one(text, base_size)
+    if text.bytes.decode_char(base_size) is some((_, mark_size)) {
+      decodes_one(text, base_size + mark_size)
+    }
+  }
+}
+
 spec fn Character.code_points(self) -> [Int] {
   (base, mark) = (@code % (1 << code_point_bits), @code / (1 << code_point_bits))
   if mark == 0 { [base] } else { [base, mark] }
