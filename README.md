@@ -38,7 +38,7 @@ demo/main.stet goes on to withdraw the pair. Run it with `stet build demo/main.s
 | `preview(change)` | Says what `apply` would return, and lists the groups of records that would be joined or set apart. |
 | `approved_pairs()` | Lists the pairs that are approved. |
 
-Pairs chain, so approving 斉 = 斎 and 斎 = 齋 makes all three equal. A kanji with a variation selector counts as one character, and so does a kana with a voicing mark. Nothing is normalized, so no two characters are equal until that's approved.
+Pairs chain, so approving 斉 = 斎 and 斎 = 齋 makes all three equal. A kanji with a variation selector counts as one character, and so does a kana with a voicing mark, whether that's combining (U+3099), spacing (タ゛) or half-width (ﾀﾞ). Nothing is normalized, so no two characters are equal until that's approved.
 
 A character has at most one such mark, and any other combining mark is a separate character. So Ō can't be approved as a variant of O with a combining macron.
 

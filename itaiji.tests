@@ -26,7 +26,19 @@ test "a search finds whole names, in the order that they were added" {
 }
 
 test "nothing is equal without approval" {
-  spellings = ["神", "\u{fa19}", "神\u{fe00}", "ガ", "カ\u{3099}", "ｶﾞ", "A", "a", "A ", "Ａ"]
+  spellings = [
+    "神",
+    "\u{fa19}",
+    "神\u{fe00}",
+    "ガ",
+    "カ\u{3099}",
+    "カ゛",
+    "ｶﾞ",
+    "A",
+    "a",
+    "A ",
+    "Ａ",
+  ]
   index = index_of(spellings)
   for number, name in spellings { expect index.found_ids(name) == [RecordId(number)] }
 }

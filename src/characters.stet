@@ -54,6 +54,7 @@ fn code_point(number: Int) -> Char {
 
 table is_mark(point: Char) -> Bool {
   '\u{3099}'..='\u{309a}'   => true  // combining voicing marks
+  '\u{309b}'..='\u{309c}'   => true  // spacing voicing marks
   '\u{fe00}'..='\u{fe0f}'   => true  // standardized variation selectors
   '\u{ff9e}'..='\u{ff9f}'   => true  // half-width voicing marks
   '\u{e0100}'..='\u{e01ef}' => true  // ideographic variation selectors

@@ -4,14 +4,25 @@ expect split("") == []
 expect split("𠮷田 A") == ["𠮷", "田", " ", "A"]
 
 test "a selector or a voicing mark belongs to the character before it" {
-  mark = each("\u{3099}", "\u{309a}", "\u{fe00}", "\u{fe0f}", "ﾞ", "ﾟ", "\u{e0100}", "\u{e01ef}")
+  mark = each(
+    "\u{3099}",
+    "\u{309a}",
+    "゛",
+    "゜",
+    "\u{fe00}",
+    "\u{fe0f}",
+    "ﾞ",
+    "ﾟ",
+    "\u{e0100}",
+    "\u{e01ef}",
+  )
   expect split("葛{mark}城") == ["葛{mark}", "城"]
 }
 
 test "the code points on either side of the marks stand alone" {
   other = each(
     "\u{3098}",
-    "\u{309b}",
+    "\u{309d}",
     "\u{fdff}",
     "\u{fe10}",
     "\u{ff9d}",
@@ -25,7 +36,7 @@ test "the code points on either side of the marks stand alone" {
 
 test "no other code point in Unicode joins the character before it" {
   var marks = List<Int>(), joining = List<Int>()
-  for (first, count) in [(0x3099, 2), (0xfe00, 16), (0xff9e, 2), (0xe0100, 240)] {
+  for (first, count) in [(0x3099, 4), (0xfe00, 16), (0xff9e, 2), (0xe0100, 240)] {
     marks.append(List.filled_by(count, offset => first + offset))
   }
 

@@ -1,6 +1,6 @@
 // Names and pairs that have voicing marks and variation selectors.
 
-import itaiji { NameIndex, Overlap, Record }
+import itaiji { NameIndex, Overlap, Record, RecordId }
 
 fn index_of(spellings: [Str], seed: u64 = 0) -> NameIndex {
   var index = NameIndex.new(seed)
@@ -41,4 +41,26 @@ test "approving a kana with any voicing mark joins that spelling and no other" {
   at = each(0..marks.size)
   expect index.apply(:approve("バ", "{kana}{marks[at]}")) is :rehashed(_)
   expect found(index, "アバラ") == ["{at} variant"]
+}
+
+test "the two spacing marks differ from each other, and from no mark" {
+  var index = index_of(["ハ゜ク", "パク", "ハク", "ハ゛ク"])
+  _ = index.apply(:approve("ハ゜", "パ"))
+  expect found(index, "パク") == ["1 exact", "0 variant"]
+  expect found(index, "ハク") == ["2 exact"] and found(index, "ハ゛ク") == ["3 exact"]
+}
+
+test "approving a plain kana doesn't reach one with a spacing mark" {
+  var index = index_of(["カ゛", "カ"])
+  _ = index.apply(:approve("カ", "ヵ"))
+  expect found(index, "ヵ") == ["1 variant"] and found(index, "ヵ゛") == []
+}
+
+test "a name with stray marks is kept, and its own spelling finds it" {
+  names = ["゛タ", "タ゛゛", "゛"]
+  var index = index_of(names)
+  _ = index.apply(:approve("ダ", "タ゛"))
+  for number, name in names {
+    expect index.name(RecordId(number)) == name and found(index, name) == ["{number} exact"]
+  }
 }
