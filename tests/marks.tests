@@ -64,3 +64,11 @@ test "a name with stray marks is kept, and its own spelling finds it" {
     expect index.name(RecordId(number)) == name and found(index, name) == ["{number} exact"]
   }
 }
+
+test "a pair of bare marks is refused, since it wouldn't join the names that have them" {
+  (base, first, second) = each(("葛", "\u{e0100}", "\u{e0101}"), ("カ", "ﾞ", "\u{3099}"))
+  var index = index_of(["{base}{first}西", "{base}{second}西"])
+  message = "\"{first}\" begins with a mark, so give the whole character that it belongs to"
+  expect ("{index.apply(:approve(first, second))}" catch refusal { "{refusal}" }) == message
+  expect index.approved_pairs() == []
+}
