@@ -111,3 +111,19 @@ pub proof fn any_two_kana_can_be_approved(index: NameIndex, first: Str, second: 
   characters.makes_one_character(second)
   characters.characters_tell_texts_apart(first, second)
 }
+
+// True if the text begins with a voicing mark or a variation selector.
+pub spec fn has_leading_mark(text: Str) -> Bool {
+  first = utf8_chars(text.bytes).first() else return false
+  is_voicing_mark(first) or first is 0xfe00..=0xfe0f | 0xe0100..=0xe01ef
+}
+
+// No change is accepted if either of the texts that the clerk gave begins with a mark.
+pub proof fn no_side_may_begin_with_a_mark(index: NameIndex, first: Str, second: Str) {
+  require has_leading_mark(first) or has_leading_mark(second)
+  claim not Change.approve(first, second).is_valid(index.approved())
+  claim not Change.withdraw(first, second).is_valid(index.approved())
+
+  characters.begins_with_its_first_code_point(first)
+  characters.begins_with_its_first_code_point(second)
+}

@@ -40,6 +40,11 @@ pub fn Character.parse(text: Str) -> Character? {
   if reader.next() is none { character } else { none }
 }
 
+// True of a stray mark, which has no code point before it to join.
+pub fn Character.begins_with_mark(self) -> Bool {
+  Char.of(u32(@code % (1 << code_point_bits))) is some(base) and is_mark(base)
+}
+
 pub fn Character.spelling(self) -> Text {
   base = code_point(@code % (1 << code_point_bits))
   mark = @code >> code_point_bits

@@ -78,6 +78,13 @@ pub type Equivalences {
   claim every a: Character {
     every b: Character { @approved.has(a, b) == are_partners(@partners, a, b) }
   }
+  // Inside a name, a mark joins the code point before it, so a pair that began with one would be
+  // listed and not apply.
+  claim every a: Character {
+    every b: Character {
+      if @approved.has(a, b) { not a.begins_with_mark() and not b.begins_with_mark() }
+    }
+  }
   // Characters share a standard form just when approved pairs link them.
   claim every a: Character {
     every b: Character {

@@ -1,6 +1,7 @@
 // Names and pairs that have voicing marks and variation selectors.
 
 import itaiji { NameIndex, Overlap, Record, RecordId }
+import random
 
 fn index_of(spellings: [Str], seed: u64 = 0) -> NameIndex {
   var index = NameIndex.new(seed)
@@ -71,4 +72,29 @@ test "a pair of bare marks is refused, since it wouldn't join the names that hav
   message = "\"{first}\" begins with a mark, so give the whole character that it belongs to"
   expect ("{index.apply(:approve(first, second))}" catch refusal { "{refusal}" }) == message
   expect index.approved_pairs() == []
+}
+
+// Both ends of each range of selectors, and every voicing mark.
+const all_marks: List<Text> = voicing_marks + ["\u{fe00}", "\u{fe0f}", "\u{e0100}", "\u{e01ef}"]
+
+// Makes a text of up to two code points, of which about half are marks.
+fn random_side(edit rng: random.Rng) -> Text {
+  others: List<Text> = ["葛", "𠮷", "タ", "ﾀ", "O", "\u{304}", "\u{0}"]
+  var side = ""
+  for _ in 0..rng.below(3) {
+    points = if rng.below(2) == 0 { all_marks } else { others }
+    side.add(points[rng.below(points.size)])
+  }
+
+  side
+}
+
+test "an approval that's accepted joins its two spellings, whatever comes before them" (seed: u64) {
+  var rng = random.new(seed)
+  for _ in 0..50 {
+    (before, first, second) = (random_side(edit rng), random_side(edit rng), random_side(edit rng))
+    var index = index_of(["{before}{first}西", "{before}{second}西"], seed)
+    _ = index.apply(:approve(first, second)) catch _ { continue }
+    expect found(index, "{before}{first}西") == ["0 exact", "1 variant"]
+  }
 }

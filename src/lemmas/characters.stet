@@ -30,6 +30,18 @@ pub proof fn makes_one_character(text: Str) {
   }
 }
 
+// A text's first character begins with a mark just if its first code point is one.
+pub proof fn begins_with_its_first_code_point(text: Str) {
+  require text.size <= Size.max_items()
+  claim if characters_of(text).first() is some(character) {
+    utf8_chars(text.bytes).first() is some(number)
+      and Char.of(u32(number)) is some(point)
+      and character.begins_with_mark() == is_mark(point)
+  }
+
+  decodes_one(text, 0)
+}
+
 spec fn Character.code_points(self) -> [Int] {
   (base, mark) = (@code % (1 << code_point_bits), @code / (1 << code_point_bits))
   if mark == 0 { [base] } else { [base, mark] }
