@@ -1,7 +1,7 @@
 # Notes
 
 ## Open questions
-- **Should a pair with a bare mark be refused?** Here it's accepted, and applies only where that mark stands alone. So after ｶ = カ and ﾞ = U+3099 are approved, ｶﾞ still differs from カ followed by U+3099, until that whole pair is approved. A refusal would tell the clerk so.
+None.
 
 ## Rules that must always hold
 1. My name comes back exactly as it was written, whatever happens to the equivalences, and its own spelling finds it, stray marks and all.
@@ -12,6 +12,7 @@
 6. A change moves only entries that contain a character that it affects.
 7. A preview shows exactly the names that the change would make indistinguishable, once each, and changes nothing.
 8. A kana with one voicing mark can be approved as a variant, whether the mark is combining, spacing or half-width.
+9. No approved pair has a side that begins with a mark, and a refused change alters nothing.
 
 ## Other rules
 - Pairs chain. Approving 斉 = 斎 and 斎 = 齋 also makes 斉 equal to 齋. So a change can move names that hold a form linked to the pair, and withdrawing a pair changes no search while other pairs still link it.
@@ -19,8 +20,8 @@
 - A character is a code point and at most one mark, which is a variation selector (U+FE00 to U+FE0F, U+E0100 to U+E01EF) or a voicing mark (U+3099 to U+309C, U+FF9E, U+FF9F). So approving カ = ヵ doesn't reach カ゛. Any other combining mark is a separate character, and one character can't be approved as equal to two.
 - Every index is given its seed, which may be any number, including 0. There's no default, since anyone could work out names that crowd the table for it.
 - A pair is the same either way round. Approving it again changes nothing, and one withdrawal removes it.
-- A change is refused if either side isn't exactly one character, if both are the same, or if it withdraws a pair that wasn't itself approved, even one that other pairs link.
-- Any text is a name, including an empty one.
+- A change is refused if a side isn't exactly one character, or is one that begins with a mark. The first side is checked, and then the second. After that, it's refused if both are the same, or if it withdraws a pair that wasn't itself approved, even one that other pairs link.
+- Any text is a name or a query, including an empty one or one with stray marks.
 - A preview leaves out records that merely share a name. It lists them only where the change joins them to, or parts them from, some other record.
 - The less used class is the one whose characters have been in fewer records, counting a record once for each such character, and counting removed records too. In a tie, the class of the pair's second character moves. This affects the count in `:rehashed`, and never a search.
 - No call returns a removed record again, but its name may stay in memory.

@@ -42,6 +42,8 @@ Pairs chain, so approving 斉 = 斎 and 斎 = 齋 makes all three equal. A kanji
 
 A character has at most one such mark, and any other combining mark is a separate character. So Ō can't be approved as a variant of O with a combining macron.
 
+`apply` and `preview` refuse a side that begins with a selector or a voicing mark, with `:begins_with_mark(text)`. Give the whole characters instead, such as ｶﾞ = ガ. Names and queries may hold stray marks, and are never refused for them.
+
 The index lives in memory, so keep the names and pairs in your own storage. It gives out at most 4,294,967,295 ids, and a removed record's memory isn't freed until you build a new index. A new index numbers its records from 0 again, so if any were removed, an id that you saved may then be someone else's.
 
 ## How it works

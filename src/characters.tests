@@ -53,6 +53,15 @@ test "a stray mark is kept as a character" {
   expect split("葛\u{e0100}\u{e0101}") == ["葛\u{e0100}", "\u{e0101}"]
 }
 
+test "a character begins with a mark just if its first code point would join another" {
+  for number in 0..=0x10ffff {
+    point = Char.of(u32(number)) else continue
+    joins = Character.parse("葛{point}") is not none
+    expect (try Character.parse("{point}")).begins_with_mark() == joins
+    expect (try Character.parse("{point}゛")).begins_with_mark() == joins
+  }
+}
+
 test "only one whole character parses" {
   expect Character.parse(each("", "高橋", "高 ")) is none
   text = each("高", "𠮷", "葛\u{e0100}", "ｶﾞ", "\u{0}", "\u{10ffff}\u{e01ef}")

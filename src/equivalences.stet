@@ -13,17 +13,20 @@ import ./pairs { Pairs, is_same_pair }
 // when a class splits, either half can be the one that moves.
 pub type Standard = distinct u64
 
-// Each text is one character, and their order doesn't matter.
+// Each text is one character that doesn't begin with a mark, and their order doesn't matter.
 pub type Change = approve(Text, Text) | withdraw(Text, Text)
 
-// A change's two characters, or none unless each of its texts is exactly one.
+// A change's two characters, or none unless each of its texts is exactly one, and neither begins
+// with a mark.
 pub spec fn Change.pair(self) -> (Character, Character)? {
   (left, right) = match self {
     :approve(first, second) | :withdraw(first, second) =>
       (characters_of(first), characters_of(second))
   }
 
-  if left.size == 1 and right.size == 1 { (left[0], right[0]) } else { none }
+  if left.size != 1 or right.size != 1 { return none }
+  if left[0].begins_with_mark() or right[0].begins_with_mark() { return none }
+  (left[0], right[0])
 }
 
 // A change needs two different characters, and a withdrawal needs that very pair to be approved.
@@ -45,12 +48,14 @@ pub spec fn Change.is_redundant(self, approved: Pairs) -> Bool {
 
 // A withdrawal of a pair that isn't on the list is refused, or a clerk who mistyped it would
 // believe that the real pair was gone.
-pub type Refusal = not_one_character(Text) | same_character | not_approved
+pub type Refusal = not_one_character(Text) | begins_with_mark(Text) | same_character | not_approved
 
 pub Refusal is Shown {
   fn text(self) -> Text {
     match self {
       :not_one_character(text) => "\"{text}\" isn't exactly one character"
+      :begins_with_mark(text) =>
+        "\"{text}\" begins with a mark, so give the whole character that it belongs to"
       :same_character => "a character can't be a variant of itself"
       :not_approved => "that pair isn't on the list of approved variants"
     }
@@ -231,6 +236,7 @@ fn total_cost(class: [Character], cost: fn(Character) -> Int) -> i128 {
 // Makes a change. Nothing else may have changed since it was planned.
 pub fn Equivalences.apply(edit self, plan: Plan) {
   proved require @is_right(plan)
+  proved require not plan.first.begins_with_mark() and not plan.second.begins_with_mark()
   claim identical(@approved, plan.applied_to(old @approved))
   claim every character: Character {
     @standard(character) == (old self).standard_after(plan, character)
@@ -388,5 +394,7 @@ fn parse_pair(change: Change) -> (Character, Character) fails Refusal {
 }
 
 fn parse_one(text: Str) -> Character fails Refusal {
-  Character.parse(text) else fail :not_one_character(text)
+  character = Character.parse(text) else fail :not_one_character(text)
+  if character.begins_with_mark() { fail :begins_with_mark(text) }
+  character
 }

@@ -1,6 +1,6 @@
 // Names and pairs that have voicing marks and variation selectors.
 
-import itaiji { NameIndex, Overlap, Record, RecordId }
+import itaiji { Change, NameIndex, Overlap, Record, RecordId, Refusal }
 import random
 
 fn index_of(spellings: [Str], seed: u64 = 0) -> NameIndex {
@@ -72,6 +72,53 @@ test "a pair of bare marks is refused, since it wouldn't join the names that hav
   message = "\"{first}\" begins with a mark, so give the whole character that it belongs to"
   expect ("{index.apply(:approve(first, second))}" catch refusal { "{refusal}" }) == message
   expect index.approved_pairs() == []
+}
+
+fn refusal_of(call: fn() fails Refusal) -> Refusal? {
+  call() catch refusal { return refusal }
+  none
+}
+
+// Expects a preview and the change itself to be refused for this reason.
+fn expect_refusal(edit index: NameIndex, change: Change, reason: Refusal) {
+  expect refusal_of(() => { _ = index.preview(change) }) == reason
+  expect refusal_of(() => { _ = index.apply(change) }) == reason
+}
+
+test "a clerk whose pair of marks is refused can approve the whole characters" {
+  var index = index_of(["ｶﾞ", "カ\u{3099}"])
+  _ = index.apply(:approve("ｶ", "カ"))
+  expect_refusal(edit index, :approve("ﾞ", "\u{3099}"), :begins_with_mark("ﾞ"))
+  expect index.approved_pairs() == [("カ", "ｶ")]
+
+  _ = index.apply(:approve("ｶﾞ", "カ\u{3099}"))
+  expect found(index, "ｶﾞ") == ["0 exact", "1 variant"]
+}
+
+test "a refusal is for the first side that's wrong, before anything about the pair" {
+  (first, second, reason) = each(
+    ("葛", "\u{e0100}", Refusal.begins_with_mark("\u{e0100}")),
+    ("\u{fe00}", "\u{fe01}", Refusal.begins_with_mark("\u{fe00}")),
+    ("゛", "゛", Refusal.begins_with_mark("゛")),
+    ("゛゜", "高", Refusal.begins_with_mark("゛゜")),
+    ("゛", "高橋", Refusal.begins_with_mark("゛")),
+    ("高橋", "゛", Refusal.not_one_character("高橋")),
+    ("タ゛゛", "ダ", Refusal.not_one_character("タ゛゛")),
+    ("゛タ", "ダ", Refusal.not_one_character("゛タ")),
+    ("", "゛", Refusal.not_one_character("")),
+  )
+
+  var index = NameIndex.new(seed: 0)
+  expect_refusal(edit index, :approve(first, second), reason)
+  expect_refusal(edit index, :withdraw(first, second), reason)
+  expect index.approved_pairs() == []
+}
+
+test "any other combining mark is a character of its own" {
+  var index = index_of(["O\u{304}no"])
+  expect_refusal(edit index, :approve("Ō", "O\u{304}"), :not_one_character("O\u{304}"))
+  _ = index.apply(:approve("\u{304}", "\u{302}"))
+  expect found(index, "O\u{302}no") == ["0 variant"]
 }
 
 // Both ends of each range of selectors, and every voicing mark.
