@@ -30,6 +30,7 @@ demo/main.stet goes on to withdraw the pair. Run it with `stet build demo/main.s
 
 | Call | What it does |
 |-|-|
+| `NameIndex.new(seed: …)` | Makes an empty index. The seed is required, and any number will do, but pass a random one if the public can choose the names. |
 | `add(name)` | Adds a record and returns its id. Ids count up from 0, so they can index a list of your own. |
 | `remove(id)` | Removes a record, or returns false if there's none. |
 | `name(id)`, `size()` | Return a record's original spelling, and the number of records. |

@@ -60,7 +60,7 @@ pub type NameIndex {
 
 // The seed never changes a result. If the public can choose the names, pass a random one, so that
 // nobody can work out beforehand which names would collide and slow the index down.
-pub fn NameIndex.new(seed: u64 = 0) -> NameIndex {
+pub fn NameIndex.new(seed: u64) -> NameIndex {
   claim result.ids_used() == 0 and identical(result.approved(), Pairs.empty())
   claim result.size() == 0 and every id: RecordId { result.name(id) is none }
 

@@ -1,11 +1,11 @@
 fn index_of(spellings: [Str]) -> NameIndex {
-  var index = NameIndex.new()
+  var index = NameIndex.new(seed: 0)
   for name in spellings { _ = index.add(name) }
   index
 }
 
 test "every name comes back as it was written" (spellings: List<Text>) {
-  var index = NameIndex.new()
+  var index = NameIndex.new(seed: 0)
   for number, name in spellings { expect index.add(name) == RecordId(number) }
   for number, name in spellings { expect index.name(RecordId(number)) == name }
   expect index.name(RecordId(spellings.size)) is none
@@ -53,13 +53,13 @@ fn colliding_names(index: NameIndex, prefix: Str) -> (Text, Text) {
 }
 
 test "a search tells apart names whose hashes collide" {
-  (first, second) = colliding_names(NameIndex.new(), "高")
+  (first, second) = colliding_names(NameIndex.new(seed: 0), "高")
   index = index_of([first, second])
   expect index.found_ids(first) == [0] and index.found_ids(second) == [1]
 }
 
-test "names that were chosen to collide under the default seed don't under another" {
-  (first, second) = colliding_names(NameIndex.new(), "高")
+test "names that were chosen to collide under one seed don't under another" {
+  (first, second) = colliding_names(NameIndex.new(seed: 0), "高")
   for bit in 0..64 {
     index = NameIndex.new(seed: u64(1) << bit)
     expect index.hash(first) != index.hash(second)
@@ -155,7 +155,7 @@ test "a preview finds two names that would both move" {
 }
 
 test "a preview isn't misled by names whose hashes would collide" {
-  (first, second) = colliding_names(NameIndex.new(), "高")
+  (first, second) = colliding_names(NameIndex.new(seed: 0), "高")
   var index = index_of([first, second.replace("高", "髙"), "高田"])
   expect index.previewed(:approve("高", "髙")) == []
 
@@ -180,7 +180,7 @@ test "a preview refuses what a change would, and says why" {
     (Change.withdraw("高", "髙"), "that pair isn't on the list of approved variants"),
   )
 
-  var index = NameIndex.new()
+  var index = NameIndex.new(seed: 0)
   expect ("{index.preview(change).effect}" catch refusal { "{refusal}" }) == message
   expect ("{index.apply(change)}" catch refusal { "{refusal}" }) == message
 }

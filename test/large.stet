@@ -43,7 +43,7 @@ fn check_searches(index: NameIndex, names: [Text], approved: [Int]) {
 }
 
 fn run_city(size: Int) {
-  var rng = random.new(1), index = NameIndex.new(), found = 0, overlaps = 0
+  var rng = random.new(1), index = NameIndex.new(seed: 0), found = 0, overlaps = 0
   names = List.filled_by(size, _ => invent_name(edit rng))
   pairs = List.filled_by(pair_count, number => number)
   approvals = pairs.map(number => Change.approve("{usual(number)}", "{variant(number)}"))
@@ -70,7 +70,7 @@ fn run_city(size: Int) {
 
 // Everyone has one name, so any step that walked a chain for each record would take quadratic time.
 fn run_namesakes(size: Int) {
-  var index = NameIndex.new()
+  var index = NameIndex.new(seed: 0)
   timed("add {size} namesakes", () => {
     for number in 0..size {
       _ = index.add(if number % 2 == 0 { "高橋" } else { "髙橋" })

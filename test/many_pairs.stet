@@ -37,7 +37,7 @@ fn apply_in_time(edit index: NameIndex, changes: [Change]) -> Int {
 fn approve_and_withdraw(pairs: [(Text, Text)]) {
   approvals = pairs.map(((first, second)) => Change.approve(first, second))
   withdrawals = pairs.map(((first, second)) => Change.withdraw(first, second))
-  var index = NameIndex.new()
+  var index = NameIndex.new(seed: 0)
   for number in 0..form_count { _ = index.add(form(number)) }
 
   if apply_in_time(edit index, approvals) != form_count - 1 { panic("a join was miscounted") }

@@ -41,7 +41,7 @@ fn Both.toggle(edit self, first: Form, second: Form) {
 
 // Builds an index whose records never move, since its pairs are all approved before it has any.
 fn Both.fresh_index(self) -> NameIndex {
-  var fresh = NameIndex.new()
+  var fresh = NameIndex.new(seed: 0)
   for (first, second) in @model.pairs {
     _ = fresh.apply(:approve(spellings[first], spellings[second]))
   }
@@ -89,7 +89,7 @@ test "after each step, searches agree with the model and with a fresh index" (se
 
 test "every history of four changes among four forms agrees too" {
   names = List.filled_by(16, number => [Form(number / 4), Form(number % 4)].list())
-  var both = Both { index: NameIndex.new() }
+  var both = Both { index: NameIndex.new(seed: 0) }
   for name in names { both.add(name) }
   for _ in 0..4 {
     (first, second) = each((0, 1), (2, 0), (0, 3), (1, 2), (3, 1), (2, 3))
