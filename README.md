@@ -67,7 +67,9 @@ These are proved, for every index, seed and history of changes:
 - A search finds every record whose name is equal to the query, once each, and no others. Each has its original spelling, and is marked as exact just when that's the query. Exact spellings come first, and each kind is in the order that it was added.
 - A search for a record's own spelling always finds it. With no pairs approved, a search finds only the very same text.
 - After any changes, searches give the same results as a freshly built index with the same pairs and names, apart from the gaps that removed records leave in the ids.
-- A change is accepted just if it names two different characters and, for a withdrawal, that pair is approved. It then approves or withdraws that pair and no other. A change that's refused leaves the index as it was.
+- A change is accepted just if it names two different characters, neither begins with a mark and, for a withdrawal, that pair is approved. It then approves or withdraws that pair and no other. A change that's refused leaves the index as it was.
+- Any two different kana can be approved as variants, each with no voicing mark or with one of any of the three kinds.
+- No approved pair has a side that begins with a voicing mark or a variation selector (U+FE00 to U+FE0F, or U+E0100 to U+E01EF).
 - A change moves only records that have a character from one of the two classes that it joins or parts. The count that it reports is the number of names that it reads and hashes, and of records that it files again.
 - A preview is refused just when the change would be, and otherwise reports the same effect. It lists exactly the records that the change would join or set apart, once each and in the right groups.
 - Every call ends, and every position in the two flat tables is in range. `search`, `preview` and `remove` never panic, and `add` and `apply` only would if a count passed 2^56.
@@ -75,11 +77,11 @@ These are proved, for every index, seed and history of changes:
 The proofs trust Stet's own library, and assume that memory doesn't run out. They say nothing about speed, or about how well the hash spreads names. `stet prove --list-claims` lists the claims. A program that imports the package proves some of them again, which adds 30 to 90 seconds to its first `stet prove`.
 
 These are only tested:
-- Where one character ends and the next begins, including which marks belong to the character before them. The claims use the same rule as the code. What's proved is that splitting loses nothing.
+- Where one character of a name ends and the next begins, and that nothing else counts as a mark. The claims use the same rule as the code, except for the two above about kana and marks, which have their own lists. It's proved that splitting loses nothing.
 - That it's the less used class that moves, and the second character's in a tie.
 - The order of a preview's overlaps, groups and records.
 - Which reason a refusal gives.
-- That the hash depends on the seed that you pass.
+- That the hash depends on the seed that you pass, and that a program with no seed doesn't compile.
 - What `approved_pairs` lists. That each of its characters can be spelled is checked at run time.
 
-The tests also run the index beside a plain model that compares names one by one, through random histories and every history of four changes among four characters. Others cover which records a change really touches, names whose hashes collide, a register of 200,000 names, and the time that it takes to approve and withdraw every pair of 500 forms. slow/importer.sh proves and runs the example above as a project of its own. The gate leaves that out, so run it from this folder after changing a claim.
+The tests also run the index beside a plain model that compares names one by one, through random histories and every history of four changes among four characters. Others cover which records a change really touches, that an approved pair applies whatever comes before it in a name, names whose hashes collide, a register of 200,000 names, and the time that it takes to approve and withdraw every pair of 500 forms. slow/importer.sh proves and runs the example above as a project of its own. The gate leaves that out, so run it from this folder after changing a claim.
