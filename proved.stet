@@ -124,6 +124,7 @@ pub proof fn no_side_may_begin_with_a_mark(index: NameIndex, first: Str, second:
   claim not Change.approve(first, second).is_valid(index.approved())
   claim not Change.withdraw(first, second).is_valid(index.approved())
 
+  // On either side, the text's leading mark is also its character's.
   characters.begins_with_its_first_code_point(first)
   characters.begins_with_its_first_code_point(second)
 }

@@ -20,14 +20,6 @@ pub proof fn makes_one_character(text: Str) {
       or (points.size == 2 and Char.of(u32(points[1])) is some(second) and is_mark(second)) {
     characters_of(text).size == 1
   }
-
-  decodes_one(text, 0)
-  if text.bytes.decode_char(0) is some((_, base_size)) {
-    decodes_one(text, base_size)
-    if text.bytes.decode_char(base_size) is some((_, mark_size)) {
-      decodes_one(text, base_size + mark_size)
-    }
-  }
 }
 
 // A text's first character begins with a mark just if its first code point is one.
@@ -38,8 +30,6 @@ pub proof fn begins_with_its_first_code_point(text: Str) {
       and Char.of(u32(number)) is some(point)
       and character.begins_with_mark() == is_mark(point)
   }
-
-  decodes_one(text, 0)
 }
 
 spec fn Character.code_points(self) -> [Int] {
