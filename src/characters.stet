@@ -30,6 +30,8 @@ spec fn characters_from(text: Str, at: Int) -> [Character] {
   [Character { code: Int(base) }] + characters_from(text, at + base_size)
 }
 
+pub fn Character.unmarked(point: Char) -> Character { Character { code: Int(point) } }
+
 // Returns none unless the text is exactly one character.
 pub fn Character.parse(text: Str) -> Character? {
   claim (result is not none) == (characters_of(text).size == 1)

@@ -1,0 +1,48 @@
+// Reads a lookup's pattern.
+
+import ./characters { Character, characters }
+
+// With a mark, each of these is a different character, and so an ordinary one.
+pub const space = Character.unmarked(' ')
+pub const wide_space = Character.unmarked('\u{3000}')
+const backslash = Character.unmarked('\\')
+
+pub type Token = any_one | any_run | ordinary(Character)
+
+// The pattern ends in a backslash, with no character for it to make ordinary.
+pub data TrailingBackslash {}
+
+pub TrailingBackslash is Shown {
+  fn text(self) -> Text {
+    "the pattern ends in a backslash, so put a character after it, or write two to find a backslash"
+  }
+}
+
+pub fn is_space(character: Character) -> Bool { character == space or character == wide_space }
+
+// What a character stands for when no backslash comes before it.
+fn meaning(character: Character) -> Token {
+  match character.code {
+    0x3f | 0xff1f => :any_one  // ? and ？
+    0x2a | 0xff0a => :any_run  // * and ＊
+    else => :ordinary(character)
+  }
+}
+
+pub fn parse(pattern: Str) -> List<Token> fails TrailingBackslash {
+  var tokens = List<Token>(), is_escaped = false
+  for character in characters(pattern) {
+    if is_space(character) { continue }
+    if is_escaped {
+      tokens.push(:ordinary(character))
+      is_escaped = false
+    } else if character == backslash {
+      is_escaped = true
+    } else {
+      tokens.push(meaning(character))
+    }
+  }
+
+  if is_escaped { fail TrailingBackslash {} }
+  tokens
+}

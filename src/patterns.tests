@@ -1,0 +1,28 @@
+fn ordinary(spelling: Str) -> Token {
+  :ordinary(Character.parse(spelling) else panic("the tests pass single characters"))
+}
+
+test "wildcards come in both widths, and both kinds of space are dropped" {
+  expect parse(" ?？\u{3000}高*＊ ") == [:any_one, :any_one, ordinary("高"), :any_run, :any_run]
+  expect parse(each("", " ", "\u{3000} ")) == []
+}
+
+test "a backslash makes the next character ordinary, even past spaces" {
+  next = each("?", "？", "*", "＊", `\`, "吉", "ﾀﾞ")
+  expect parse(`\` + each("", " \u{3000}") + next + "?") == [ordinary(next), :any_one]
+}
+
+test "a space, a wildcard or a backslash that carries a mark is ordinary" {
+  marked = each(" ", "\u{3000}", "?", "？", "*", "＊", `\`) + each("\u{3099}", "ﾞ", "\u{e0100}")
+  expect parse(marked) == [ordinary(marked)]
+}
+
+test "other blanks, and characters that look like a backslash, are ordinary" {
+  other = each("\t", "\n", "\u{a0}", "\u{2003}", "\u{ff3c}", "¥")
+  expect parse(other) == [ordinary(other)]
+}
+
+test "a backslash with no character after it is refused" {
+  expect parse(each(`\`, `吉\`, `吉\ `, "\\\u{3000}", `\\\`)) fails TrailingBackslash {}
+  expect "{TrailingBackslash {}}".starts_with("the pattern ends in a backslash")
+}
