@@ -5,15 +5,17 @@ pub module
 must only panic explicitly
 must terminate
 
-part preview, src/overlaps, src/view, src/lemmas/preview
+part lookup, preview, src/overlaps, src/view, src/lemmas/preview
 
 import ./src/characters { characters, characters_of }
 import ./src/counts
 import ./src/equivalences { Equivalences, Plan, Regrouping, Standard }
 import ./src/hash_table { HashTable, Hashed }
+import ./src/matcher { Matcher }
 import ./src/names { Names }
 import ./src/occurrences { Occurrences }
 import ./src/pairs
+import ./src/patterns { Token }
 import ./src/standardized
 
 pub type RecordId = names.RecordId
@@ -29,7 +31,7 @@ pub type Pairs = pairs.Pairs
 // are equal both before and after it, as when other pairs still link a pair that's withdrawn.
 pub type Effect = rehashed(Size) | still_equal
 
-// A record that a search found. The name is borrowed from the index.
+// A record that a search or a lookup found. The name is borrowed from the index.
 pub data Match { id: RecordId, name: Str, is_exact: Bool }
 
 pub type NameIndex {

@@ -41,6 +41,13 @@ pub fn Names.get(self, id: RecordId) -> Str? {
   @text[span.start..span.end]
 }
 
+// Returns the id of every record, in order.
+pub fn Names.ids(self) -> List<RecordId> {
+  var ids = List.filled_by(@spans.size, number => RecordId(number))
+  ids.retain(id => @has(id))
+  ids
+}
+
 pub fn Names.add(edit self, name: Str) -> RecordId fails Full {
   claim fails == ((old self).ids_used() >= Int(no_record))
   claim if fails { identical(self, old self) }
