@@ -1,0 +1,168 @@
+// Runs lookups beside a plain version that tries every choice of what to skip, and every length of
+// each run. It keeps its names and pairs in the same model as searches do, with other spellings.
+
+import itaiji { NameIndex, Place, RecordId }
+import random
+import ./model { Form, Model, Name }
+
+const spellings: List<Text> = [" ", "\u{3000}", "*", `\`, "・", "辺", "邉", "邉\u{e0100}"]
+
+fn is_space(form: Form) -> Bool { form is 0 | 1 }
+fn needs_backslash(form: Form) -> Bool { form is 2 | 3 }
+fn spell(name: [Form]) -> Text { name.map(form => spellings[form]).join("") }
+
+type Piece = one | run | plain(Form)
+
+fn spell_pattern(pattern: [Piece]) -> Text {
+  var text = ""
+  for piece in pattern {
+    match piece {
+      :one => text.add("?")
+      :run => text.add("*")
+      :plain(form) => text.add((if needs_backslash(form) { `\` } else { "" }) + spellings[form])
+    }
+  }
+
+  text
+}
+
+// Lists every way to leave out some of the items that may be skipped.
+fn choices<T: Plain>(items: [T], may_skip: fn(T) -> Bool) -> List<List<T>> {
+  var ways: List<List<T>> = [[]]
+  for item in items {
+    kept = ways.map(way => way + [item])
+    ways = if may_skip(item) { kept + ways } else { kept }
+  }
+
+  ways
+}
+
+fn fits_as_it_is(model: Model, pattern: [Piece], name: [Form]) -> Bool {
+  first = pattern.first() else return name.is_empty()
+  for size in 0..=name.size {
+    does_start = match first {
+      :one => size == 1
+      :run => true
+      :plain(form) => model.are_equal([form], name[..size])
+    }
+
+    if does_start and fits_as_it_is(model, pattern[1..], name[size..]) { return true }
+  }
+
+  false
+}
+
+fn fits(model: Model, pattern: [Piece], name: [Form]) -> Bool {
+  skippable = model.equal_forms(0) + model.equal_forms(1)
+  pieces = pattern.filter(piece => not (piece is :plain(form) and is_space(form)))
+  names = choices(name.filter(form => not is_space(form)), form => skippable.has(form))
+  choices(pieces, piece => piece is :plain(form) and skippable.has(form))
+    .any(chosen => names.any(forms => fits_as_it_is(model, chosen, forms)))
+}
+
+fn places(model: Model, pattern: [Piece]) -> List<Place> {
+  fitting = model.names.filter((_, name) => fits(model, pattern, name))
+  fitting.keys()
+    .map(id => Place { id, is_exact: fits(Model {}, pattern, fitting[id]) })
+    .sorted_by(order)
+}
+
+fn order(place: Place) -> (Bool, Int) { (not place.is_exact, Int(place.id)) }
+
+data Both { index: NameIndex, model: Model = Model {} }
+
+fn random_form(edit rng: random.Rng) -> Form { Form(rng.below(spellings.size)) }
+
+fn random_name(edit rng: random.Rng) -> Name {
+  List.filled_by(rng.below(6), _ => random_form(edit rng))
+}
+
+fn random_pattern(edit rng: random.Rng) -> List<Piece> {
+  List.filled_by(rng.below(6), _ => match rng.below(6) {
+    0 => Piece.one
+    1 | 2 => Piece.run
+    else => Piece.plain(random_form(edit rng))
+  })
+}
+
+// Pairs are withdrawn as often as they're approved, or every form would soon be linked to a space.
+fn Both.change(edit self, edit rng: random.Rng) {
+  match rng.below(6) {
+    0 => {
+      id = RecordId(rng.below(20))
+      expect @index.remove(id) == (@model.names.swap_remove(id) is not none)
+    }
+    1 => @toggle(random_form(edit rng), random_form(edit rng))
+    2 => if rng.choice(@model.pairs.keys()) is some((first, second)) { @toggle(first, second) }
+    else => {
+      name = random_name(edit rng)
+      @model.names[@index.add(spell(name))] = name
+    }
+  }
+}
+
+fn Both.toggle(edit self, first: Form, second: Form) {
+  if first == second { return }
+  _ = @index.apply(
+    if @model.is_approved(first, second) {
+      :withdraw(spellings[first], spellings[second])
+    } else {
+      :approve(spellings[first], spellings[second])
+    }
+  )
+
+  @model.toggle(first, second)
+}
+
+test "after each step, a page from any place agrees with the plain version" (seed: u64) {
+  var both = Both { index: NameIndex.new(seed) }, rng = random.new(seed)
+  for _ in 0..50 {
+    both.change(edit rng)
+    pattern = random_pattern(edit rng)
+    all = places(both.model, pattern)
+    whole = both.index.lookup(spell_pattern(pattern), limit: 100)
+    expect whole.matches.map(found => found.place()) == all and not whole.has_more
+    expect whole.matches.all(found => found.name == spell(both.model.names[found.id]))
+
+    after = Place { id: RecordId(rng.below(30)), is_exact: rng.below(2) == 0 }
+    limit = rng.below(4)
+    rest = all.filter(place => order(place) > order(after))
+    page = both.index.lookup(spell_pattern(pattern), limit, after)
+    expect page.matches.map(found => found.place()) == rest.first_items(limit)
+    expect page.has_more == (rest.size > limit)
+    expect page.exact_total == all.count(place => place.is_exact)
+    expect page.variant_total == all.count(place => not place.is_exact)
+  }
+}
+
+test "a pattern with no wildcard or backslash finds all that a search does" (seed: u64) {
+  var both = Both { index: NameIndex.new(seed) }, rng = random.new(seed)
+  for _ in 0..100 { both.change(edit rng) }
+  for _, name in both.model.names {
+    if name.any(needs_backslash) { continue }
+    ids = both.index.lookup(spell(name), limit: 100).matches.map(found => found.id)
+    expect both.index.search(spell(name)).all(found => ids.has(found.id))
+  }
+}
+
+test "paging through changes shows nobody twice, and all who fitted throughout" (seed: u64) {
+  var both = Both { index: NameIndex.new(seed) }, rng = random.new(seed)
+  for _ in 0..60 { both.change(edit rng) }
+  pattern = random_pattern(edit rng)
+  var seen = Set<RecordId>(), always_fitted = both.model.names.keys()
+  var after: Place? = none
+  loop {
+    fitting = places(both.model, pattern).map(place => place.id)
+    always_fitted.retain(id => fitting.has(id))
+    page = both.index.lookup(spell_pattern(pattern), 2 + rng.below(3), after)
+    for found in page.matches {
+      expect seen.add(found.id)
+      after = found.place()
+    }
+
+    if not page.has_more { break }
+    for _ in 0..3 { both.change(edit rng) }
+  }
+
+  expect always_fitted.all(id => seen.has(id))
+}
