@@ -11,7 +11,7 @@ import ./src/characters { characters, characters_of }
 import ./src/counts
 import ./src/equivalences { Equivalences, Plan, Regrouping, Standard }
 import ./src/hash_table { HashTable, Hashed }
-import ./src/matcher { Matcher }
+import ./src/matcher { Matcher, Spaces }
 import ./src/names { Names }
 import ./src/occurrences { Occurrences }
 import ./src/pairs
@@ -283,13 +283,16 @@ fn NameIndex.affected_by(self, regrouping: Regrouping) -> List<RecordId> {
   claim every id: RecordId { result.has(id) == @is_affected(id, regrouping) }
   claim result.all_distinct(id => id)
 
+  @containing_any(regrouping.characters)
+}
+
+// Returns the records that contain any of these characters, once each and in order.
+fn NameIndex.containing_any(self, wanted: Set<Character>) -> List<RecordId> {
   var ids = List<RecordId>()
-  for character in regrouping.characters {
+  for character in wanted {
     invariant every id: RecordId {
       ids.has(id) == any done: Character {
-        regrouping.characters.has(done)
-          and not _rest.has(done)
-          and @occurrences.listed(done).has(id)
+        wanted.has(done) and not _rest.has(done) and @occurrences.listed(done).has(id)
       }
     }
 

@@ -49,7 +49,7 @@ fn NameIndex.fitting(self, tokens: [Token]) -> List<Place> {
   no_pairs = Equivalences.new()
   var with_pairs = Matcher.new(tokens, @equivalences), without_pairs = Matcher.new(tokens, no_pairs)
   var exact = List<Place>(), variants = List<Place>()
-  for id in @names.ids() {
+  for id in @worth_trying(tokens) {
     name = @filed_name(id)
     if not with_pairs.fits(name) { continue }
     if without_pairs.fits(name) {
@@ -60,4 +60,26 @@ fn NameIndex.fitting(self, tokens: [Token]) -> List<Place> {
   }
 
   exact + variants
+}
+
+// Returns some records in order, which include all that fit. A name has to have a form of each
+// ordinary character that can't be skipped, so only the rarest one's records need to be tried.
+fn NameIndex.worth_trying(self, tokens: [Token]) -> List<RecordId> {
+  classes = @needed_classes(tokens)
+  rarest = classes.min_by(class => equivalences.total_cost(class, form => @occurrences.count(form)))
+    else return @names.ids()
+  @containing_any(Set.of(rarest))
+}
+
+// Each class is walked only once, however often the pattern has its forms.
+fn NameIndex.needed_classes(self, tokens: [Token]) -> List<List<Character>> {
+  spaces = Spaces.of(@equivalences)
+  var classes = List<List<Character>>(), seen = Set<Standard>()
+  for token in tokens {
+    :ordinary(character) = token else continue
+    form = @equivalences.standard(character)
+    if not spaces.has(form) and seen.add(form) { classes.push(@equivalences.class_of(character)) }
+  }
+
+  classes
 }

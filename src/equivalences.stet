@@ -229,7 +229,7 @@ pub fn Equivalences.plan(self, change: Change, cost: fn(Character) -> Int) -> Pl
   Plan { is_approval, first, second, regrouping }
 }
 
-fn total_cost(class: [Character], cost: fn(Character) -> Int) -> i128 {
+pub fn total_cost(class: [Character], cost: fn(Character) -> Int) -> i128 {
   class.sum(character => i128(cost(character)))
 }
 
@@ -300,30 +300,36 @@ fn Equivalences.is_approved(self, first: Character, second: Character) -> Bool {
   are_partners(@partners, first, second)
 }
 
-// Returns `start`, and then all that would be equal to it if its pair with `other` weren't
+// Returns the character, and all that approved pairs link to it.
+pub fn Equivalences.class_of(self, character: Character) -> List<Character> {
+  @class_without_pair(character, none, @approved)
+}
+
+// Returns `start`, and then all that would be equal to it if its pair with `other`, if any, weren't
 // approved. It stops early if it finds `other` among those. `apart` has all the other pairs.
 fn Equivalences.class_without_pair(
   self,
   start: Character,
-  other: Character,
+  other: Character?,
   apart: ProofOnly<Pairs>,
 ) -> List<Character> {
   proved require every a: Character {
     every b: Character {
-      apart.has(a, b) == (@approved.has(a, b) and not is_same_pair(a, b, start, other))
+      apart.has(a, b)
+        == (@approved.has(a, b) and not (other is some(end) and is_same_pair(a, b, start, end)))
     }
   }
 
   claim result.first() == start
-  claim result.has(other) == apart.links(start, other)
-  claim if not result.has(other) {
+  claim if other is some(end) { result.has(end) == apart.links(start, end) }
+  claim if not (other is some(end) and result.has(end)) {
     every character: Character { result.has(character) == apart.links(start, character) }
   }
 
   proof pairs.links_itself(apart, start)
   proof pairs.class_is_closed(apart, start)
   var class: List<Character> = [start], seen = Set.of(class), at = 0
-  while at < class.size and not seen.has(other) {
+  while at < class.size and not (other is some(end) and seen.has(end)) {
     invariant 0 <= at <= class.size and @is_partial_class(class, seen, start, apart)
     invariant every done in class[..at] {
       every next: Character {
@@ -348,15 +354,17 @@ fn Equivalences.class_without_pair(
 
       prove @approved.has(character, partner) and @approved.has(partner, character)
       prove are_partners(@partners, partner, character)
-      prove (character, partner) == (start, other) or apart.links(start, partner)
-      if (character, partner) != (start, other) and seen.add(partner) { class.push(partner) }
+      prove (character, some(partner)) == (start, other) or apart.links(start, partner)
+      if (character, some(partner)) != (start, other) and seen.add(partner) { class.push(partner) }
     }
   }
 
   prove every character: Character {
-    if apart.links(start, character) and not seen.has(other) { seen.has(character) }
+    if apart.links(start, character) and not (other is some(end) and seen.has(end)) {
+      seen.has(character)
+    }
   } by {
-    if not seen.has(other) {
+    if not (other is some(end) and seen.has(end)) {
       pairs.stays_inside(apart, start, character, member => seen.has(member))
     }
   }

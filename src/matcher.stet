@@ -8,10 +8,14 @@ import ./equivalences { Equivalences, Standard }
 import ./patterns { Token, is_space, space, wide_space }
 
 // The standard forms of the two spaces.
-data Spaces { narrow: Standard, wide: Standard }
+pub type Spaces { narrow: Standard, wide: Standard }
+
+pub fn Spaces.of(variants: Equivalences) -> Spaces {
+  Spaces { narrow: variants.standard(space), wide: variants.standard(wide_space) }
+}
 
 // A character may be skipped if it has the same standard form as a space.
-fn Spaces.has(self, form: Standard) -> Bool { form == @narrow or form == @wide }
+pub fn Spaces.has(self, form: Standard) -> Bool { form == @narrow or form == @wide }
 
 // What a token asks of a name. A wildcard has no form, since any character will do.
 data Step { form: Standard?, is_optional: Bool, repeats: Bool }
@@ -37,7 +41,7 @@ pub type Matcher {
 }
 
 pub fn Matcher.new(tokens: [Token], variants: read Equivalences) -> Matcher {
-  spaces = Spaces { narrow: variants.standard(space), wide: variants.standard(wide_space) }
+  spaces = Spaces.of(variants)
   Matcher { variants, spaces, steps: tokens.map(token => step_for(token, variants, spaces)) }
 }
 
