@@ -42,7 +42,8 @@ pub type Matcher {
 
 pub fn Matcher.new(tokens: [Token], variants: read Equivalences) -> Matcher {
   spaces = Spaces.of(variants)
-  Matcher { variants, spaces, steps: tokens.map(token => step_for(token, variants, spaces)) }
+  merged = patterns.merge_runs(tokens)
+  Matcher { variants, spaces, steps: merged.map(token => step_for(token, variants, spaces)) }
 }
 
 pub fn Matcher.fits(edit self, name: Str) -> Bool {

@@ -46,3 +46,13 @@ pub fn parse(pattern: Str) -> List<Token> fails TrailingBackslash {
   if is_escaped { fail TrailingBackslash {} }
   tokens
 }
+
+// Several runs in a row fit the same names as one does, and would each be tried on every name.
+pub fn merge_runs(tokens: [Token]) -> List<Token> {
+  var kept = List<Token>()
+  for at, token in tokens {
+    if not (token is :any_run and tokens.get(at + 1) is some(:any_run)) { kept.push(token) }
+  }
+
+  kept
+}

@@ -26,3 +26,7 @@ test "a backslash with no character after it is refused" {
   expect parse(each(`\`, `吉\`, `吉\ `, "\\\u{3000}", `\\\`)) fails TrailingBackslash {}
   expect "{TrailingBackslash {}}".starts_with("the pattern ends in a backslash")
 }
+
+test "only runs that are side by side are merged" {
+  expect merge_runs(parse(`**＊??* *高高\*\**`)) == parse(`*??*高高\*\**`)
+}

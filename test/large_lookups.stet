@@ -68,6 +68,7 @@ fn run_city() {
   check(index, "*子", names.count(name => name.ends_with("子")), 0, scan_limit)
   check(index, "*", size, 0, scan_limit)
   check(index, "????", names.count(name => name.char_count() == 5), 0, scan_limit)
+  check(index, "*".repeat(100_000), size, 0, scan_limit)
   check(index, "?".repeat(100_000), 0, 0, scan_limit)
   check(index, "*?".repeat(50_000), 0, 0, scan_limit)
 
