@@ -17,6 +17,7 @@ data Span { start: Size, end: Size }
 
 // The spans are indexed by record id, and a removed record has none.
 pub type Names { text: Text, spans: List<Span?>, pub readonly size: Size }
+  claim @spans.size <= Int(no_record)
   claim @size == @spans.count(span => span is not none)
   claim every entry in @spans {
     if entry is some(span) { span.is_within(@text) }

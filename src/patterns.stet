@@ -1,6 +1,7 @@
 // Reads a lookup's pattern.
 
 import ./characters { Character, characters }
+import ./fitting { merged, tokens_from, tokens_of, without_spaces }
 
 // With a mark, each of these is a different character, and so an ordinary one.
 pub const space = Character.unmarked(' ')
@@ -30,8 +31,19 @@ fn meaning(character: Character) -> Token {
 }
 
 pub fn parse(pattern: Str) -> List<Token> fails TrailingBackslash {
+  claim succeeds == (tokens_of(pattern) is not none)
+  claim if succeeds { tokens_of(pattern) is some(all) and result == all }
+
   var tokens = List<Token>(), is_escaped = false
   for character in characters(pattern) {
+    spec unread = without_spaces(_rest.remaining())
+    spec rest = tokens_from(if is_escaped { [backslash] + unread } else { unread })
+
+    invariant match rest {
+      some(more) => tokens_of(pattern) is some(all) and all == tokens + more
+      none => tokens_of(pattern) is none
+    }
+
     if is_space(character) { continue }
     if is_escaped {
       tokens.push(:ordinary(character))
@@ -49,8 +61,12 @@ pub fn parse(pattern: Str) -> List<Token> fails TrailingBackslash {
 
 // Several runs in a row fit the same names as one does, and would each be tried on every name.
 pub fn merge_runs(tokens: [Token]) -> List<Token> {
+  claim result == merged(tokens)
+
   var kept = List<Token>()
   for at, token in tokens {
+    invariant kept + merged(tokens[at..]) == merged(tokens)
+
     if not (token is :any_run and tokens.get(at + 1) is some(:any_run)) { kept.push(token) }
   }
 

@@ -1,0 +1,64 @@
+// Defines when a pattern fits a name, by the approved pairs alone. Only claims use this, and it has
+// its own list of the spaces, the wildcards and the backslash.
+
+part lemmas/fitting
+
+import ./characters { Character, characters_of }
+import ./pairs { Pairs }
+import ./patterns { Token }
+
+pub spec fn without_spaces(text: [Character]) -> [Character] {
+  text.filter(character => character.code is not (0x20 | 0x3000))
+}
+
+pub spec fn is_backslash(character: Character) -> Bool { character.code == 0x5c }
+pub spec fn is_question_mark(character: Character) -> Bool { character.code is 0x3f | 0xff1f }
+pub spec fn is_asterisk(character: Character) -> Bool { character.code is 0x2a | 0xff0a }
+
+// Returns none if a backslash has no character after it.
+pub spec fn tokens_of(pattern: Str) -> [Token]? {
+  tokens_from(without_spaces(characters_of(pattern)))
+}
+
+pub spec fn tokens_from(pattern: [Character]) -> [Token]? {
+  decreases pattern.size
+
+  first = pattern.first() else return []
+  if is_backslash(first) {
+    next = try pattern.get(1)
+    return [Token.ordinary(next)] + try tokens_from(pattern[2..])
+  }
+
+  rest = try tokens_from(pattern[1..])
+  if is_question_mark(first) { return [Token.any_one] + rest }
+  if is_asterisk(first) { return [Token.any_run] + rest }
+  [Token.ordinary(first)] + rest
+}
+
+pub spec fn may_skip(approved: Pairs, character: Character) -> Bool {
+  approved.links(character, Character.unmarked('\u{20}'))
+    or approved.links(character, Character.unmarked('\u{3000}'))
+}
+
+pub spec fn fits_name(approved: Pairs, tokens: [Token], name: Str) -> Bool {
+  fits(approved, tokens, without_spaces(characters_of(name)))
+}
+
+pub spec fn fits(approved: Pairs, tokens: [Token], name: [Character]) -> Bool {
+  decreases tokens.size + name.size
+
+  if name.size > 0 and may_skip(approved, name[0]) and fits(approved, tokens, name[1..]) {
+    return true
+  }
+
+  first = tokens.first() else return name.is_empty()
+  match first {
+    :any_one => name.size > 0 and fits(approved, tokens[1..], name[1..])
+    :any_run =>
+      fits(approved, tokens[1..], name) or (name.size > 0 and fits(approved, tokens, name[1..]))
+    :ordinary(character) => (may_skip(approved, character) and fits(approved, tokens[1..], name))
+      or (name.size > 0
+        and approved.links(character, name[0])
+        and fits(approved, tokens[1..], name[1..]))
+  }
+}

@@ -1,0 +1,53 @@
+// Lemmas about which names a pattern fits.
+
+part of fitting
+
+// If a pattern fits a name, each ending of the pattern fits some ending of the name.
+pub proof fn needs_its_ending(approved: Pairs, tokens: [Token], name: [Character], start: Int) {
+  require 0 <= start <= tokens.size
+  require every at in 0..=name.size { not fits(approved, tokens[start..], name[at..]) }
+  claim not fits(approved, tokens, name)
+
+  fails_from(approved, tokens, name, start, 0, 0)
+}
+
+proof fn fails_from(
+  approved: Pairs,
+  tokens: [Token],
+  name: [Character],
+  start: Int,
+  token_at: Int,
+  name_at: Int,
+) {
+  require 0 <= token_at <= start <= tokens.size, 0 <= name_at <= name.size
+  require every at in 0..=name.size { not fits(approved, tokens[start..], name[at..]) }
+  decreases start - token_at + name.size - name_at
+  claim not fits(approved, tokens[token_at..], name[name_at..])
+
+  if token_at < start {
+    fails_from(approved, tokens, name, start, token_at + 1, name_at)
+    if name_at < name.size {
+      fails_from(approved, tokens, name, start, token_at, name_at + 1)
+      fails_from(approved, tokens, name, start, token_at + 1, name_at + 1)
+    }
+  }
+}
+
+pub spec fn merged(tokens: [Token]) -> [Token] {
+  first = tokens.first() else return []
+  if first is :any_run and tokens.get(1) is some(:any_run) { return merged(tokens[1..]) }
+  [first] + merged(tokens[1..])
+}
+
+pub proof fn merging_changes_nothing(approved: Pairs, tokens: [Token], name: [Character]) {
+  decreases tokens.size + name.size
+  claim fits(approved, merged(tokens), name) == fits(approved, tokens, name)
+
+  if tokens.size > 0 {
+    merging_changes_nothing(approved, tokens[1..], name)
+    if name.size > 0 {
+      merging_changes_nothing(approved, tokens, name[1..])
+      merging_changes_nothing(approved, tokens[1..], name[1..])
+    }
+  }
+}
