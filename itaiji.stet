@@ -5,14 +5,15 @@ pub module
 must only panic explicitly
 must terminate
 
-part lookup, preview, src/overlaps, src/view, src/lemmas/preview
+part lookup, preview, src/overlaps, src/view, src/lemmas/lookup, src/lemmas/preview
 
 import ./src/characters { characters, characters_of }
 import ./src/counts
 import ./src/equivalences { Equivalences, Plan, Regrouping, Standard }
+import ./src/fitting
 import ./src/hash_table { HashTable, Hashed }
 import ./src/matcher { Matcher, Spaces }
-import ./src/names { Names }
+import ./src/names { Names, are_rising }
 import ./src/occurrences { Occurrences }
 import ./src/pairs
 import ./src/patterns { Token }
@@ -288,6 +289,14 @@ fn NameIndex.affected_by(self, regrouping: Regrouping) -> List<RecordId> {
 
 // Returns the records that contain any of these characters, once each and in order.
 fn NameIndex.containing_any(self, wanted: Set<Character>) -> List<RecordId> {
+  claim every id: RecordId {
+    result.has(id)
+      == (@names.get(id) is some(name)
+        and characters_of(name).any(character => wanted.has(character)))
+  }
+
+  claim are_rising(result)
+
   var ids = List<RecordId>()
   for character in wanted {
     invariant every id: RecordId {

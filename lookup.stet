@@ -19,10 +19,43 @@ pub data Page { matches: List<Match>, exact_total: Size, variant_total: Size, ha
 pub fn Match.place(self) -> Place { Place { id: @id, is_exact: @is_exact } }
 
 // Every place is after none, which stands for the start.
-fn Place.is_after(self, other: Place?) -> Bool {
+pub fn Place.is_after(self, other: Place?) -> Bool {
   earlier = other else return true
   if earlier.is_exact == @is_exact { earlier.id < @id } else { earlier.is_exact }
 }
+
+// False if a backslash has no character after it.
+pub spec fn is_pattern(text: Str) -> Bool { fitting.tokens_of(text) is not none }
+
+// True if there's such a record, and the pattern fits its name when these pairs are approved.
+pub spec fn NameIndex.fits(self, approved: Pairs, id: RecordId, pattern: Str) -> Bool {
+  opaque
+
+  @name(id) is some(name)
+    and fitting.tokens_of(pattern) is some(tokens)
+    and fitting.fits_name(approved, tokens, name)
+}
+
+// True if a record that fits now belongs at this place.
+pub spec fn NameIndex.has_match_at(self, place: Place, pattern: Str) -> Bool {
+  @fits(@approved(), place.id, pattern)
+    and place.is_exact == @fits(Pairs.empty(), place.id, pattern)
+}
+
+// The ids of all the exact matches, or of all the variants.
+pub spec fn NameIndex.matching(self, pattern: Str, is_exact: Bool) -> [RecordId] {
+  opaque
+
+  claim every id: RecordId {
+    result.has(id) == @has_match_at(Place { id, is_exact }, pattern)
+  }
+
+  claim are_rising(result)
+
+  names.ids_below(@ids_used()).filter(id => @has_match_at(Place { id, is_exact }, pattern))
+}
+
+pub spec fn Page.has(self, place: Place) -> Bool { @matches.any(found => found.place() == place) }
 
 // Finds the records whose whole name fits the pattern, apart from spaces and approved variants. `?`
 // stands for one character and `*` for any run, and a backslash makes the next one ordinary. A
@@ -31,54 +64,182 @@ fn Place.is_after(self, other: Place?) -> Bool {
 pub fn NameIndex.lookup(self, pattern: Str, limit: Limit, after: Place? = none) -> Page
     fails TrailingBackslash {
   from self
+  claim succeeds == is_pattern(pattern)
+  claim never panics
+  claim if succeeds {
+    result.exact_total == @matching(pattern, true).size
+      and result.variant_total == @matching(pattern, false).size
+  }
 
-  var places = @fitting(patterns.parse(pattern))
-  exact_total = places.count(place => place.is_exact)
-  variant_total = places.size - exact_total
-  places.retain(place => place.is_after(after))
+  claim if succeeds {
+    every found in result.matches {
+      @has_match_at(found.place(), pattern)
+        and found.place().is_after(after)
+        and @name(found.id) == found.name
+    }
+  }
+
+  claim if succeeds { result.matches.strictly_sorted(is_listed_before) }
+  claim if succeeds {
+    if result.has_more { result.matches.size == limit } else { result.matches.size <= limit }
+  }
+
+  // A match is only left out if it comes after the whole page, and more follow just if one does.
+  claim if succeeds {
+    every place: Place {
+      if @has_match_at(place, pattern) and place.is_after(after) and not result.has(place) {
+        result.has_more and every found in result.matches { place.is_after(found.place()) }
+      }
+    }
+  }
+
+  claim if succeeds and result.has_more {
+    any place: Place {
+      @has_match_at(place, pattern) and place.is_after(after) and not result.has(place)
+    }
+  }
+
+  (exact, variants) = @exact_and_variant_ids(pattern)
+  places = places_after(after, exact, variants)
+  prove every place: Place {
+    places.has(place) == (@has_match_at(place, pattern) and place.is_after(after))
+  }
+
+  prove every place in places { @names.has(place.id) }
   matches = places.first_items(limit).map(place => @match_at(place))
-  Page { matches, exact_total, variant_total, has_more: places.size > limit }
+  prove if places.size > limit {
+    @has_match_at(places[limit], pattern)
+      and places[limit].is_after(after)
+      and not matches.any(found => found.place() == places[limit])
+  }
+
+  prove every at, found in matches { found.place() == places[at] }
+  Page {
+    matches,
+    exact_total: exact.size,
+    variant_total: variants.size,
+    has_more: places.size > limit,
+  }
 }
 
 fn NameIndex.match_at(self, place: Place) -> Match {
   Match { id: place.id, name: @filed_name(place.id), is_exact: place.is_exact }
 }
 
-// Returns the place of every record that fits, in order.
-fn NameIndex.fitting(self, tokens: [Token]) -> List<Place> {
-  no_pairs = Equivalences.new()
-  var with_pairs = Matcher.new(tokens, @equivalences), without_pairs = Matcher.new(tokens, no_pairs)
-  var exact = List<Place>(), variants = List<Place>()
-  for id in @worth_trying(tokens) {
-    name = @filed_name(id)
-    if not with_pairs.fits(name) { continue }
-    if without_pairs.fits(name) {
-      exact.push(Place { id, is_exact: true })
-    } else {
-      variants.push(Place { id, is_exact: false })
-    }
+fn places_after(after: Place?, exact: [RecordId], variants: [RecordId]) -> List<Place> {
+  proved require are_rising(exact) and are_rising(variants)
+  claim every place: Place {
+    result.has(place)
+      == (place.is_after(after) and (if place.is_exact { exact } else { variants }).has(place.id))
   }
 
-  exact + variants
+  claim result.strictly_sorted((first, second) => second.is_after(first))
+
+  var places = exact.map(id => Place { id, is_exact: true })
+    + variants.map(id => Place { id, is_exact: false })
+  prove every place: Place {
+    places.has(place) == (if place.is_exact { exact } else { variants }).has(place.id)
+  }
+
+  prove places.strictly_sorted((first, second) => second.is_after(first))
+  places.retain(place => place.is_after(after))
+  places
+}
+
+fn NameIndex.exact_and_variant_ids(self, pattern: Str) -> (List<RecordId>, List<RecordId>)
+    fails TrailingBackslash {
+  claim succeeds == is_pattern(pattern)
+  claim if succeeds {
+    result.0 == @matching(pattern, true) and result.1 == @matching(pattern, false)
+  }
+
+  claim never panics
+
+  tokens = patterns.parse(pattern)
+  no_pairs = Equivalences.new()
+  var with_pairs = Matcher.new(tokens, @equivalences), without_pairs = Matcher.new(tokens, no_pairs)
+  var exact = List<RecordId>(), variants = List<RecordId>()
+  ids = @worth_trying(tokens)
+  for at, id in ids {
+    invariant every name: Text {
+      with_pairs.accepts(name) == fitting.fits_name(@approved(), tokens, name)
+    }
+
+    invariant every name: Text {
+      without_pairs.accepts(name) == fitting.fits_name(Pairs.empty(), tokens, name)
+    }
+
+    invariant exact
+      == ids[..at].filter(done => @has_match_at(Place { id: done, is_exact: true }, pattern))
+    invariant variants
+      == ids[..at].filter(done => @has_match_at(Place { id: done, is_exact: false }, pattern))
+
+    name = @filed_name(id)
+    prove with_pairs.accepts(name) == @fits(@approved(), id, pattern)
+    prove without_pairs.accepts(name) == @fits(Pairs.empty(), id, pattern)
+    if not with_pairs.fits(name) { continue }
+    if without_pairs.fits(name) { exact.push(id) } else { variants.push(id) }
+  }
+
+  proof {
+    all_ids = names.ids_below(@ids_used())
+    chooses_the_same(ids, all_ids, id => @has_match_at(Place { id, is_exact: true }, pattern))
+    chooses_the_same(ids, all_ids, id => @has_match_at(Place { id, is_exact: false }, pattern))
+  }
+
+  (exact, variants)
 }
 
 // Returns some records in order, which include all that fit. A name has to have a form of each
 // ordinary character that can't be skipped, so only the rarest one's records need to be tried.
 fn NameIndex.worth_trying(self, tokens: [Token]) -> List<RecordId> {
+  claim are_rising(result) and result.all(id => @names.has(id))
+  claim every id: RecordId {
+    if @name(id) is some(name) and fitting.fits_name(@approved(), tokens, name) { result.has(id) }
+  }
+
   classes = @needed_classes(tokens)
   rarest = classes.min_by(class => equivalences.total_cost(class, form => @occurrences.count(form)))
     else return @names.ids()
   @containing_any(Set.of(rarest))
 }
 
+// True if every name that fits has one of these characters.
+spec fn NameIndex.is_needed(self, class: [Character], tokens: [Token]) -> Bool {
+  every name: Text {
+    if fitting.fits_name(@approved(), tokens, name) {
+      characters_of(name).any(form => class.has(form))
+    }
+  }
+}
+
 // Each class is walked only once, however often the pattern has its forms.
 fn NameIndex.needed_classes(self, tokens: [Token]) -> List<List<Character>> {
+  claim every class in result { @is_needed(class, tokens) }
+
   spaces = Spaces.of(@equivalences)
   var classes = List<List<Character>>(), seen = Set<Standard>()
   for token in tokens {
+    invariant every done in classes { @is_needed(done, tokens) }
+
     :ordinary(character) = token else continue
     form = @equivalences.standard(character)
-    if not spaces.has(form) and seen.add(form) { classes.push(@equivalences.class_of(character)) }
+    if spaces.has(form) or not seen.add(form) { continue }
+    class = @equivalences.class_of(character)
+    prove every name: Text {
+      if fitting.fits_name(@approved(), tokens, name) {
+        characters_of(name).any(used => class.has(used))
+      }
+    } by {
+      fitting.needs_each_character(
+        @approved(),
+        tokens,
+        fitting.without_spaces(characters_of(name)),
+        character,
+      )
+    }
+
+    classes.push(class)
   }
 
   classes

@@ -42,9 +42,29 @@ pub fn Names.get(self, id: RecordId) -> Str? {
   @text[span.start..span.end]
 }
 
+pub spec fn are_rising(ids: [RecordId]) -> Bool {
+  ids.strictly_sorted((first, second) => first < second)
+}
+
+pub spec fn ids_below(count: Int) -> [RecordId] {
+  decreases count
+  claim every id: RecordId { result.has(id) == (Int(id) < count) }
+  claim are_rising(result)
+
+  if count <= 0 { return [] }
+  if count > 1 << 32 { ids_below(count - 1) } else { ids_below(count - 1) + [RecordId(count - 1)] }
+}
+
 // Returns the id of every record, in order.
 pub fn Names.ids(self) -> List<RecordId> {
+  claim every id: RecordId { result.has(id) == @has(id) }
+  claim are_rising(result)
+
   var ids = List.filled_by(@spans.size, number => RecordId(number))
+  prove every id: RecordId {
+    if @has(id) { ids[Int(id)] == id and ids.has(id) }
+  }
+
   ids.retain(id => @has(id))
   ids
 }

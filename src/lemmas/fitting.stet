@@ -51,3 +51,24 @@ pub proof fn merging_changes_nothing(approved: Pairs, tokens: [Token], name: [Ch
     }
   }
 }
+
+pub proof fn needs_each_character(
+  approved: Pairs,
+  tokens: [Token],
+  name: [Character],
+  needed: Character,
+) {
+  require not may_skip(approved, needed)
+  decreases tokens.size + name.size
+  claim if fits(approved, tokens, name) and tokens.has(:ordinary(needed)) {
+    name.any(form => approved.links(needed, form))
+  }
+
+  if tokens.size > 0 {
+    needs_each_character(approved, tokens[1..], name, needed)
+    if name.size > 0 {
+      needs_each_character(approved, tokens, name[1..], needed)
+      needs_each_character(approved, tokens[1..], name[1..], needed)
+    }
+  }
+}
