@@ -1,7 +1,8 @@
 // Rules that take more than one call's claims to state.
 
-import ./itaiji { Change, Character, Match, NameIndex, Pairs, RecordId, is_listed_before }
-import ./src/characters
+import ./itaiji { Change, Character, Match, NameIndex, Pairs, Place, RecordId, is_listed_before }
+import ./src/characters { characters_of }
+import ./src/fitting { without_spaces }
 import ./src/pairs
 
 // Whatever changes an index has been through, its searches give the same results as any other index
@@ -127,4 +128,50 @@ pub proof fn no_side_may_begin_with_a_mark(index: NameIndex, first: Str, second:
   // On either side, the text's leading mark is also its character's.
   characters.begins_with_its_first_code_point(first)
   characters.begins_with_its_first_code_point(second)
+}
+
+// True if a lookup lists the record, on a page that has room for everyone.
+pub fn is_looked_up(index: NameIndex, id: RecordId, pattern: Str) -> Bool {
+  claim result == index.fits(index.approved(), id, pattern)
+
+  page = index.lookup(pattern, limit: Int.max_value()) catch _ { return false }
+  spec place = Place { id, is_exact: index.fits(Pairs.empty(), id, pattern) }
+  prove if index.has_match_at(place, pattern) { page.has(place) }
+  page.matches.any(found => found.id == id)
+}
+
+pub fn approving_hides_nobody(
+  take index: NameIndex,
+  first: Str,
+  second: Str,
+  id: RecordId,
+  pattern: Str,
+) -> Bool {
+  claim result
+
+  if not is_looked_up(index, id, pattern) { return true }
+  spec before = index.approved()
+  _ = index.apply(:approve(first, second)) catch _ {}
+  proof if index.name(id) is some(name) and fitting.tokens_of(pattern) is some(tokens) {
+    pairs.more_pairs_link_more(before, index.approved())
+    fitting.more_links_fit_more(
+      before,
+      index.approved(),
+      tokens,
+      without_spaces(characters_of(name)),
+    )
+  }
+
+  is_looked_up(index, id, pattern)
+}
+
+// A pattern with no wildcard or backslash finds everyone that the whole-name search finds.
+pub proof fn finds_all_that_a_search_does(index: NameIndex, id: RecordId, query: Str) {
+  require fitting.is_plain(characters_of(query))
+  claim if index.search(query).any(found => found.id == id) { is_looked_up(index, id, query) }
+
+  fitting.reads_a_plain_pattern(without_spaces(characters_of(query)))
+  if index.name(id) is some(name) and index.is_match(id, query) {
+    fitting.fits_an_equal_name(index.approved(), characters_of(query), characters_of(name))
+  }
 }

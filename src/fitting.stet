@@ -15,6 +15,12 @@ pub spec fn is_backslash(character: Character) -> Bool { character.code == 0x5c 
 pub spec fn is_question_mark(character: Character) -> Bool { character.code is 0x3f | 0xff1f }
 pub spec fn is_asterisk(character: Character) -> Bool { character.code is 0x2a | 0xff0a }
 
+pub spec fn is_plain(pattern: [Character]) -> Bool {
+  every next in pattern {
+    not (is_backslash(next) or is_question_mark(next) or is_asterisk(next))
+  }
+}
+
 // Returns none if a backslash has no character after it.
 pub spec fn tokens_of(pattern: Str) -> [Token]? {
   tokens_from(without_spaces(characters_of(pattern)))

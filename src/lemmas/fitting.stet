@@ -72,3 +72,47 @@ pub proof fn needs_each_character(
     }
   }
 }
+
+pub proof fn more_links_fit_more(fewer: Pairs, more: Pairs, tokens: [Token], name: [Character]) {
+  require every a: Character {
+    every b: Character {
+      if fewer.links(a, b) { more.links(a, b) }
+    }
+  }
+
+  decreases tokens.size + name.size
+  claim if fits(fewer, tokens, name) { fits(more, tokens, name) }
+
+  if name.size > 0 { more_links_fit_more(fewer, more, tokens, name[1..]) }
+  if tokens.size > 0 {
+    more_links_fit_more(fewer, more, tokens[1..], name)
+    if name.size > 0 { more_links_fit_more(fewer, more, tokens[1..], name[1..]) }
+  }
+}
+
+pub spec fn as_ordinary(pattern: [Character]) -> [Token] {
+  pattern.map(character => Token.ordinary(character))
+}
+
+pub proof fn reads_a_plain_pattern(pattern: [Character]) {
+  require is_plain(pattern)
+  decreases pattern.size
+  claim tokens_from(pattern) is some(tokens) and tokens == as_ordinary(pattern)
+
+  if pattern.size > 0 { reads_a_plain_pattern(pattern[1..]) }
+}
+
+// Where only one side has a space, the other has a variant of it, which may be skipped.
+pub proof fn fits_an_equal_name(approved: Pairs, pattern: [Character], name: [Character]) {
+  require name.size == pattern.size,
+    every at in 0..name.size { approved.links(name[at], pattern[at]) }
+  decreases name.size
+  claim fits(approved, as_ordinary(without_spaces(pattern)), without_spaces(name))
+
+  if name.size > 0 {
+    fits_an_equal_name(approved, pattern[1..], name[1..])
+    pairs.links_back(approved, name[0], pattern[0])
+    prove without_spaces(name) == without_spaces([name[0]]) + without_spaces(name[1..])
+    prove without_spaces(pattern) == without_spaces([pattern[0]]) + without_spaces(pattern[1..])
+  }
+}
