@@ -57,6 +57,31 @@ pub spec fn NameIndex.matching(self, pattern: Str, is_exact: Bool) -> [RecordId]
 
 pub spec fn Page.has(self, place: Place) -> Bool { @matches.any(found => found.place() == place) }
 
+// The page has the matches that come next after this place, in order. One is only left out if it
+// comes after the whole page, and more follow just if one does.
+pub spec fn NameIndex.is_page(self, page: Page, pattern: Str, after: Place?) -> Bool {
+  (every found in page.matches {
+    @has_match_at(found.place(), pattern) and found.place().is_after(after)
+  })
+    and page.matches.strictly_sorted(is_listed_before)
+    and page.has_more == (any place: Place { @leaves_out(page, place, pattern, after) })
+    and every place: Place {
+      if @leaves_out(page, place, pattern, after) {
+        page.matches.all(found => place.is_after(found.place()))
+      }
+    }
+}
+
+pub spec fn NameIndex.leaves_out(
+  self,
+  page: Page,
+  place: Place,
+  pattern: Str,
+  after: Place?,
+) -> Bool {
+  @has_match_at(place, pattern) and place.is_after(after) and not page.has(place)
+}
+
 // Finds the records whose whole name fits the pattern, apart from spaces and approved variants. `?`
 // stands for one character and `*` for any run, and a backslash makes the next one ordinary. A
 // match is exact if it would fit with no pairs approved. Those come first, and each kind is in
@@ -71,32 +96,11 @@ pub fn NameIndex.lookup(self, pattern: Str, limit: Limit, after: Place? = none) 
       and result.variant_total == @matching(pattern, false).size
   }
 
-  claim if succeeds {
-    every found in result.matches {
-      @has_match_at(found.place(), pattern)
-        and found.place().is_after(after)
-        and @name(found.id) == found.name
-    }
-  }
-
-  claim if succeeds { result.matches.strictly_sorted(is_listed_before) }
+  claim if succeeds { @is_page(result, pattern, after) }
+  claim if succeeds { result.matches.all(found => @name(found.id) == found.name) }
+  claim if succeeds { result.matches.all_distinct(found => found.id) }
   claim if succeeds {
     if result.has_more { result.matches.size == limit } else { result.matches.size <= limit }
-  }
-
-  // A match is only left out if it comes after the whole page, and more follow just if one does.
-  claim if succeeds {
-    every place: Place {
-      if @has_match_at(place, pattern) and place.is_after(after) and not result.has(place) {
-        result.has_more and every found in result.matches { place.is_after(found.place()) }
-      }
-    }
-  }
-
-  claim if succeeds and result.has_more {
-    any place: Place {
-      @has_match_at(place, pattern) and place.is_after(after) and not result.has(place)
-    }
   }
 
   (exact, variants) = @exact_and_variant_ids(pattern)
@@ -107,19 +111,16 @@ pub fn NameIndex.lookup(self, pattern: Str, limit: Limit, after: Place? = none) 
 
   prove every place in places { @names.has(place.id) }
   matches = places.first_items(limit).map(place => @match_at(place))
-  prove if places.size > limit {
-    @has_match_at(places[limit], pattern)
-      and places[limit].is_after(after)
-      and not matches.any(found => found.place() == places[limit])
-  }
-
   prove every at, found in matches { found.place() == places[at] }
-  Page {
+  page = Page {
     matches,
     exact_total: exact.size,
     variant_total: variants.size,
     has_more: places.size > limit,
   }
+
+  prove if page.has_more { @leaves_out(page, places[limit], pattern, after) }
+  page
 }
 
 fn NameIndex.match_at(self, place: Place) -> Match {
