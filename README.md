@@ -1,5 +1,5 @@
 # itaiji
-A name index that treats approved character variants (*itaiji*, 異体字) as equal, so that a search for 高橋 can also find 髙橋. Clerks approve and withdraw pairs of characters, and can preview which names a pair would make indistinguishable. A change rehashes only the records that it affects.
+A name index that treats approved character variants (*itaiji*, 異体字) as equal, so that a search for 高橋 can also find 髙橋. Clerks approve and withdraw pairs of characters, and can preview which names a pair would make indistinguishable. A change rehashes only the records that it affects. A name can also be looked up from part of it, a page at a time.
 
 Add the package to your program with `stet add PATH/TO/THIS/FOLDER town/itaiji`.
 
@@ -35,6 +35,7 @@ demo/main.stet goes on to withdraw the pair. Run it with `stet build demo/main.s
 | `remove(id)` | Removes a record, or returns false if there's none. |
 | `name(id)`, `size()` | Return a record's original spelling, and the number of records. |
 | `search(query)` | Finds whole names: exact spellings and then variants, each in the order that they were added. The matches borrow from the index, so keep just their ids if you're going to change it. |
+| `lookup(pattern, limit, after: …)` | Finds names by a pattern, and returns one page of matches, which borrow from the index too. See below. |
 | `apply(change)` | Makes an `:approve(a, b)` or a `:withdraw(a, b)`. It returns `:rehashed(count)`, or `:still_equal` if the two characters are equal both before and after. |
 | `preview(change)` | Says what `apply` would return, and lists the groups of records that would be joined or set apart. |
 | `approved_pairs()` | Lists the pairs that are approved. |
@@ -47,19 +48,70 @@ A character has at most one such mark, and any other combining mark is a separat
 
 The index lives in memory, so keep the names and pairs in your own storage. It gives out at most 4,294,967,295 ids, and a removed record's memory isn't freed until you build a new index. A new index numbers its records from 0 again, so if any were removed, an id that you saved may then be someone else's.
 
+## Looking up part of a name
+```stet
+import town/itaiji { NameIndex, Place }
+
+fn main() {
+  var index = NameIndex.new(seed: u64(Random.below(Int.max_value())))
+  for name in ["髙橋 花子", "高橋花子", "大高 花", "高橋 太郎"] { _ = index.add(name) }
+  _ = index.apply(:approve("高", "髙"))
+
+  var after: Place? = none
+  loop {
+    page = index.lookup("高橋*", limit: 2, after: after)
+    Console.print("Of {page.exact_total} exact and {page.variant_total} variant:")
+    for found in page.matches {
+      Console.print("  #{found.id} {found.name}, exact: {found.is_exact}")
+      after = found.place()
+    }
+
+    if not page.has_more { break }
+  }
+}
+```
+```text
+Of 2 exact and 1 variant:
+  #1 高橋花子, exact: true
+  #3 高橋 太郎, exact: true
+Of 2 exact and 1 variant:
+  #0 髙橋 花子, exact: false
+```
+Spaces (U+0020 and U+3000) are dropped from the pattern and the name. What's left of the pattern has to fit all that's left of the name.
+
+| In a pattern | What it fits |
+|-|-|
+| `?` or `？` | Exactly one character, with its mark if it has one. |
+| `*` or `＊` | Any run of characters, including none. |
+| `\` and a character | That character as an ordinary one, so `\?` finds a question mark. If none follows, the lookup fails with `TrailingBackslash`. Nothing else is refused. |
+| Any other character, including a space, wildcard or backslash with a mark | Itself, or any that approved pairs link to it. |
+
+An ordinary character that pairs link to either space may be skipped or counted, in the pattern or the name. So once ・ is approved as a variant of a space, `アンリー` finds アン・リー.
+
+A match is exact if it would fit with no pairs approved. Exact matches come first and then variants, each in order of id. `limit` is the most matches that you want, from 0 up, and the totals are always for the whole index. For the next page, pass the last match's `place()`, or build a `Place { id, is_exact }` from any id. The index may change between pages.
+
+Trying a pattern on a name takes time in their lengths multiplied, at most. It stops when the name runs out, so a very long pattern is only slow on long names, or if it's full of characters that may be skipped.
+
 ## How it works
 Names are stored as written, in one buffer. A flat hash table files each record under the hash of its standardized characters, and a second flat table lists the records that contain each original character. When a change joins or parts two classes of characters, only the records of the less used class move. Such a change also walks the pairs of both classes, so building one class of thousands of forms takes time in the square of their number.
 
-These times are for a million invented names, on one core. To measure your own, run `stet build test/large.stet -o tmp/large && tmp/large 1000000`.
+A lookup reads the second table too. It tries only the records that have a form of the pattern's rarest character, or all of them if the pattern has only wildcards and characters that may be skipped. It walks the pairs of each character's class once, to find its forms.
+
+These times are for a million invented names, on one core. To measure your own, run `stet build test/large.stet -o tmp/large && tmp/large 1000000`, and for lookups `stet build test/large_lookups.stet -o tmp/lookups && tmp/lookups`.
 
 | Work | Time |
 |-|-|
 | Building the whole index | 310 ms |
 | One search | 0.6 µs |
 | Previewing, approving or withdrawing an average pair | 0.4 to 0.5 ms |
+| Looking up `高*`, `*髙*` or `高田*子`, where 1,000 names have 高 or 髙 and half have 田 | 0.1 to 0.3 ms |
+| The same, if 高 has 500 more forms and all their 124,750 pairs are approved | 1.3 ms |
+| Looking up `*子`, which a third of the names fit | 35 ms |
+| Looking up `*` or `????` | 75 to 95 ms |
+| Trying `田` and 30 of `*山` on one name of 2,001 characters | 0.4 ms |
 
 ## What's proved and what's tested
-Here two names are *equal* if a path of approved pairs links each character of one to the character at the same place in the other. src/pairs.stet defines that, without any hash or table.
+Here two names are *equal* if a path of approved pairs links each character of one to the character at the same place in the other. src/pairs.stet defines that, without any hash or table. src/fitting.stet defines when a pattern *fits* a name in the same way, with its own list of the spaces, wildcards and backslash.
 
 These are proved, for every index, seed and history of changes:
 - A name reads back exactly as it was added. Approving or withdrawing a pair never alters it, and nor does adding or removing another record.
@@ -72,16 +124,20 @@ These are proved, for every index, seed and history of changes:
 - No approved pair has a side that begins with a voicing mark or a variation selector (U+FE00 to U+FE0F, or U+E0100 to U+E01EF).
 - A change moves only records that have a character from one of the two classes that it joins or parts. The count that it reports is the number of names that it reads and hashes, and of records that it files again.
 - A preview is refused just when the change would be, and otherwise reports the same effect. It lists exactly the records that the change would join or set apart, once each and in the right groups.
-- Every call ends, and every position in the two flat tables is in range. `search`, `preview` and `remove` never panic, and `add` and `apply` only would if a count passed 2^56.
+- A lookup is refused just if a backslash has no character after it. Otherwise its page has the records that fit and come next after the given place, in order, once each and as many as the limit allows. Each has its original spelling, and is marked as exact just when it would fit with no pairs. The totals count every record that fits and no others, and more are said to follow just when one does.
+- Approving a pair never hides a record from a lookup, and a pattern with no wildcard or backslash finds everyone that a search finds.
+- Paging to the end shows nobody twice, and misses nobody who fitted at every page, however the index changes between pages.
+- Every call ends, and every position in the two flat tables is in range. `search`, `lookup`, `preview` and `remove` never panic, and `add` and `apply` only would if a count passed 2^56.
 
 The proofs trust Stet's own library, and assume that memory doesn't run out. They say nothing about speed, or about how well the hash spreads names. `stet prove --list-claims` lists the claims. A program that imports the package proves some of them again, which adds 30 to 90 seconds to its first `stet prove`.
 
 These are only tested:
 - Where one character of a name ends and the next begins, and that nothing else counts as a mark. The claims use the same rule as the code, except for the two above about kana and marks, which have their own lists. It's proved that splitting loses nothing.
 - That it's the less used class that moves, and the second character's in a tie.
+- That a lookup tries only its rarest character's records, and how its time grows. Both are tested by timing it.
 - The order of a preview's overlaps, groups and records.
 - Which reason a refusal gives.
 - That the hash depends on the seed that you pass, and that a program with no seed doesn't compile.
 - What `approved_pairs` lists. That each of its characters can be spelled is checked at run time.
 
-The tests also run the index beside a plain model that compares names one by one, through random histories and every history of four changes among four characters. Others cover which records a change really touches, that an approved pair applies whatever comes before it in a name, names whose hashes collide, a register of 200,000 names, and the time that it takes to approve and withdraw every pair of 500 forms. slow/importer.sh proves and runs the example above as a project of its own. The gate leaves that out, so run it from this folder after changing a claim.
+The tests also run the index beside a plain model that compares names one by one, through random histories and every history of four changes among four characters. Lookups run beside a plain version that tries every choice of what to skip. Others cover which records a change really touches, that an approved pair applies whatever comes before it in a name, names whose hashes collide, a register of 200,000 names, lookups among a million, and the time that it takes to approve and withdraw every pair of 500 forms. slow/importer.sh proves and runs each example above as a project of its own. The gate leaves that out, so run it from this folder after changing a claim.

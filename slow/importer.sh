@@ -1,6 +1,6 @@
 #!/bin/sh
-# Proves and runs README.md's example as a project of its own. An importer proves some of the
-# package's claims again, under stricter rules, so that can fail while they all pass here.
+# Proves and runs each of README.md's examples in a project of its own. An importer proves some of
+# the package's claims again, under stricter rules, so that can fail while they all pass here.
 set -eu
 
 package=$PWD
@@ -8,11 +8,21 @@ scratch=$(mktemp -d)
 trap 'rm -rf "$scratch"' EXIT
 mkdir "$scratch/src"
 cp package.stet "$scratch"
-sed -n '/^```stet/,/^```$/p' README.md | grep -v '^```' > "$scratch/src/main.stet"
-sed -n '/^```text/,/^```$/p' README.md | grep -v '^```' > "$scratch/expected.txt"
-
 cd "$scratch"
+
+# Prints one of README.md's fenced blocks, given its language and its number among those.
+block() {
+  awk -v fence="\`\`\`$1" -v wanted="$2" '
+    /^```/ { is_inside = ($0 == fence && ++seen == wanted); next }
+    is_inside
+  ' "$package/README.md"
+}
+
+block stet 1 > src/main.stet
 stet add "$package" town/itaiji
-stet prove --thorough
-stet run src/main.stet > printed.txt
-diff expected.txt printed.txt
+for number in $(seq "$(grep -c '^```stet' "$package/README.md")"); do
+  block stet "$number" > src/main.stet
+  stet prove --thorough
+  stet run src/main.stet > printed.txt
+  block text "$number" | diff - printed.txt
+done
