@@ -153,6 +153,7 @@ pub fn NameIndex.search(self, query: Str) -> List<Match> {
     }
   } by {
     if @name(id) is some(stored) {
+      // Names have the same standard forms just when the pairs make them equal.
       equivalences.forms_tell_names_apart(@equivalences, stored, query)
     }
   }

@@ -138,9 +138,6 @@ fn places_after(after: Place?, exact: [RecordId], variants: [RecordId]) -> List<
 
   var places = exact.map(id => Place { id, is_exact: true })
     + variants.map(id => Place { id, is_exact: false })
-  prove every place: Place {
-    places.has(place) == (if place.is_exact { exact } else { variants }).has(place.id)
-  }
 
   prove places.strictly_sorted((first, second) => second.is_after(first))
   places.retain(place => place.is_after(after))

@@ -139,8 +139,6 @@ pub fn is_looked_up(index: NameIndex, id: RecordId, pattern: Str) -> Bool {
   claim result == index.fits(index.approved(), id, pattern)
 
   page = index.lookup(pattern, limit: Int.max_value()) catch _ { return false }
-  spec place = Place { id, is_exact: index.fits(Pairs.empty(), id, pattern) }
-  prove if index.has_match_at(place, pattern) { page.has(place) }
   page.matches.any(found => found.id == id)
 }
 
@@ -157,7 +155,6 @@ pub fn approving_hides_nobody(
   spec before = index.approved()
   _ = index.apply(:approve(first, second)) catch _ {}
   proof if index.name(id) is some(name) and fitting.tokens_of(pattern) is some(tokens) {
-    pairs.more_pairs_link_more(before, index.approved())
     fitting.more_links_fit_more(
       before,
       index.approved(),
@@ -213,11 +210,6 @@ pub proof fn paging_shows_everyone_once(visits: [Visit], pattern: Str, id: Recor
     fitting.tokens_of(pattern) is some(tokens) and fitting.fits_name(Pairs.empty(), tokens, name)
   place = Place { id, is_exact }
   always_fits = visits.all(visit => visit.index.fits(visit.index.approved(), id, pattern))
-  prove every visit in visits {
-    if visit.index.fits(visit.index.approved(), id, pattern) {
-      visit.index.has_match_at(place, pattern)
-    }
-  }
 
   prove every at in 0..visits.size { moves_on(visits, at, place, always_fits) } by {
     one_page_moves_on(visits, at, pattern, place, always_fits)

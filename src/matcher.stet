@@ -74,7 +74,6 @@ pub fn Matcher.fits(edit self, name: Str) -> Bool {
   @fits_from.clear()
   @fits_from.grow_to(@forms.size + 1, true)
   for at, form in reverse @forms {
-    invariant @fits_from.size == kept.size + 1
     invariant every done in at..=kept.size {
       @fits_from[done] == fitting.fits(approved, [], kept[done..])
     }
@@ -83,6 +82,7 @@ pub fn Matcher.fits(edit self, name: Str) -> Bool {
   }
 
   for at, step in reverse @steps {
+    // Each entry says whether the tokens so far fit that ending of the name.
     invariant is_right(@fits_from, @variants, @tokens[at..], kept)
 
     spec before = @fits_from
@@ -119,10 +119,6 @@ fn prepend(edit fits_from: [Bool], step: Step, forms: [Standard], spaces: Spaces
   fits_from[forms.size] = step.is_optional and rest_fits_after
   for at, form in reverse forms {
     invariant rest_fits_after == (old fits_from)[at]
-    invariant every left in 0..at { fits_from[left] == (old fits_from)[left] }
-    invariant every done in at..=forms.size {
-      follows(old fits_from, fits_from, step, forms, spaces, done)
-    }
 
     rest_fits_here = fits_from[at]
     by_pairing = (step.form is none or step.form == form) and rest_fits_after

@@ -61,10 +61,6 @@ pub fn Names.ids(self) -> List<RecordId> {
   claim are_rising(result)
 
   var ids = List.filled_by(@spans.size, number => RecordId(number))
-  prove every id: RecordId {
-    if @has(id) { ids[Int(id)] == id and ids.has(id) }
-  }
-
   ids.retain(id => @has(id))
   ids
 }

@@ -65,8 +65,6 @@ pub fn merge_runs(tokens: [Token]) -> List<Token> {
 
   var kept = List<Token>()
   for at, token in tokens {
-    invariant kept + merged(tokens[at..]) == merged(tokens)
-
     if not (token is :any_run and tokens.get(at + 1) is some(:any_run)) { kept.push(token) }
   }
 

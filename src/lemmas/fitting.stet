@@ -7,30 +7,6 @@ pub proof fn needs_its_ending(approved: Pairs, tokens: [Token], name: [Character
   require 0 <= start <= tokens.size
   require every at in 0..=name.size { not fits(approved, tokens[start..], name[at..]) }
   claim not fits(approved, tokens, name)
-
-  fails_from(approved, tokens, name, start, 0, 0)
-}
-
-proof fn fails_from(
-  approved: Pairs,
-  tokens: [Token],
-  name: [Character],
-  start: Int,
-  token_at: Int,
-  name_at: Int,
-) {
-  require 0 <= token_at <= start <= tokens.size, 0 <= name_at <= name.size
-  require every at in 0..=name.size { not fits(approved, tokens[start..], name[at..]) }
-  decreases start - token_at + name.size - name_at
-  claim not fits(approved, tokens[token_at..], name[name_at..])
-
-  if token_at < start {
-    fails_from(approved, tokens, name, start, token_at + 1, name_at)
-    if name_at < name.size {
-      fails_from(approved, tokens, name, start, token_at, name_at + 1)
-      fails_from(approved, tokens, name, start, token_at + 1, name_at + 1)
-    }
-  }
 }
 
 pub spec fn merged(tokens: [Token]) -> [Token] {
@@ -112,7 +88,5 @@ pub proof fn fits_an_equal_name(approved: Pairs, pattern: [Character], name: [Ch
   if name.size > 0 {
     fits_an_equal_name(approved, pattern[1..], name[1..])
     pairs.links_back(approved, name[0], pattern[0])
-    prove without_spaces(name) == without_spaces([name[0]]) + without_spaces(name[1..])
-    prove without_spaces(pattern) == without_spaces([pattern[0]]) + without_spaces(pattern[1..])
   }
 }

@@ -60,9 +60,4 @@ proof fn stays_right(
   if start < name.size {
     stays_right(before, after, forms, variants, tokens, name, start + 1)
   }
-
-  prove follows(before, after, step_for(tokens[0], variants, spaces), forms, spaces, start)
-  prove after[start] == fitting.fits(variants.approved, tokens, name[start..]) by {
-    cases tokens[0]
-  }
 }

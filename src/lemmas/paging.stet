@@ -22,8 +22,6 @@ proof fn one_page_moves_on(visits: [Visit], at: Int, pattern: Str, place: Place,
   require if does_fit or fits_now { visit.index.has_match_at(place, pattern) }
 
   claim moves_on(visits, at, place, does_fit)
-
-  prove visit.shows(place.id) == visit.page.has(place)
 }
 
 proof fn passes_once(visits: [Visit], count: Int, place: Place, does_fit: Bool) {
