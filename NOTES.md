@@ -1,7 +1,7 @@
 # Notes
 
 ## Open questions
-None.
+- Should a 々 that repeats a character still count as a written 々 too? For now it does, in names and in patterns, so reading it as a copy only adds matches. Otherwise rule 11 would break: with 々 = 〻 approved, a search for 佐々木 finds 佐〻木, and with ・ linked to a space, one for `佐 々木` finds 佐・々木. Patterns with wildcards are read in the same way, so that `佐々木*` finds all that `佐々木` does. The cost is that a pair such as 々 = 佐 applies until it's withdrawn, and `奈佐` then finds 奈々.
 
 ## Rules that must always hold
 A *search* is for a whole name, and a *lookup* is by a pattern.
@@ -19,10 +19,12 @@ A *search* is for a whole name, and a *lookup* is by a pattern.
 11. Approving a pair never hides a record from a lookup, and a pattern with no wildcard or backslash finds everyone that the search finds.
 12. When I page to the end, I see nobody twice, and miss nobody who fitted throughout, whatever is added, removed, approved or withdrawn between pages.
 13. The time to try a pattern on a name grows only as their lengths multiplied.
+14. Whether I type a doubled character twice or with 々, a lookup finds the people who wrote it either way, once each and in their own spelling.
+15. Reading 々 as a copy never changes which of a lookup's matches are exact.
 
 ## Other rules
 - Pairs chain. Approving 斉 = 斎 and 斎 = 齋 also makes 斉 equal to 齋. So a change can move names that hold a form linked to the pair, and withdrawing a pair changes no search while other pairs still link it.
-- Nothing is equal without approval. Unicode normalization, character width, case and spaces are all left alone, so U+FA19 differs from 神. The one exception is that a lookup drops U+0020 and U+3000.
+- Nothing is equal without approval. Unicode normalization, character width, case and spaces are all left alone, so U+FA19 differs from 神. The only exceptions are that a lookup drops U+0020 and U+3000, and reads 々 as the character that it repeats.
 - A character is a code point and at most one mark, which is a variation selector (U+FE00 to U+FE0F, U+E0100 to U+E01EF) or a voicing mark (U+3099 to U+309C, U+FF9E, U+FF9F). So approving カ = ヵ doesn't reach カ゛. Any other combining mark is a separate character, and one character can't be approved as equal to two.
 - Every index is given its seed, which may be any number, including 0. There's no default, since anyone could work out names that crowd the table for it.
 - A pair is the same either way round. Approving it again changes nothing, and one withdrawal removes it.
@@ -30,6 +32,8 @@ A *search* is for a whole name, and a *lookup* is by a pattern.
 - Any text is a name or a query, including an empty one or one with stray marks. Any text is a pattern too, unless it ends in a backslash that has nothing to make ordinary.
 - A pattern's spaces are dropped before its backslashes are read, so a backslash reaches past spaces to the next character. ＼ (U+FF3C) and ¥ are ordinary.
 - A character after a backslash is ordinary in every way, so it fits its variants, and may be skipped if pairs link it to a space. A wildcard is never skipped for that reason.
+- What a 々 repeats never depends on the pairs. After a character that may be skipped, it repeats that one, and may be skipped too.
+- A 々 that repeats nothing, or that carries a mark, is an ordinary character, so a 々 after it is a copy of it. `*々々` needs two written 々.
 - A preview leaves out records that merely share a name. It lists them only where the change joins them to, or parts them from, some other record.
 - The less used class is the one whose characters have been in fewer records, counting a record once for each such character, and counting removed records too. In a tie, the class of the pair's second character moves. This affects the count in `:rehashed`, and never a search.
 - No call returns a removed record again, but its name may stay in memory.
