@@ -220,7 +220,8 @@ fn NameIndex.needed_classes(self, tokens: [Token]) -> List<List<Character>> {
   for token in tokens {
     invariant every done in classes { @is_needed(done, tokens) }
 
-    :ordinary(character) = token else continue
+    :ordinary(letter) = token else continue
+    character = letter.written
     form = @equivalences.standard(character)
     if spaces.has(form) or not seen.add(form) { continue }
     class = @equivalences.class_of(character)

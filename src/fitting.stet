@@ -1,9 +1,10 @@
 // Defines when a pattern fits a name, by the approved pairs alone. Only claims use this, and it has
-// its own list of the spaces, the wildcards and the backslash.
+// its own list of the spaces, the wildcards, the backslash and the repeat sign.
 
 part lemmas/fitting
 
 import ./characters { Character, characters_of }
+import ./letters { Letter }
 import ./pairs { Pairs }
 import ./patterns { Token }
 
@@ -14,6 +15,7 @@ pub spec fn without_spaces(text: [Character]) -> [Character] {
 pub spec fn is_backslash(character: Character) -> Bool { character.code == 0x5c }
 pub spec fn is_question_mark(character: Character) -> Bool { character.code is 0x3f | 0xff1f }
 pub spec fn is_asterisk(character: Character) -> Bool { character.code is 0x2a | 0xff0a }
+pub spec fn is_repeat_sign(character: Character) -> Bool { character.code == 0x3005 }
 
 pub spec fn is_plain(pattern: [Character]) -> Bool {
   every next in pattern {
@@ -21,24 +23,30 @@ pub spec fn is_plain(pattern: [Character]) -> Bool {
   }
 }
 
-// Returns none if a backslash has no character after it.
-pub spec fn tokens_of(pattern: Str) -> [Token]? {
-  tokens_from(without_spaces(characters_of(pattern)))
+// `before` is the character that a 々 would repeat here, if there's one.
+pub spec fn letter_for(written: Character, before: Character?) -> Letter {
+  if is_repeat_sign(written) and before is some(meant) { return Letter { written, meant } }
+  Letter { written, meant: written }
 }
 
-pub spec fn tokens_from(pattern: [Character]) -> [Token]? {
+// Returns none if a backslash has no character after it.
+pub spec fn tokens_of(pattern: Str) -> [Token]? {
+  tokens_from(without_spaces(characters_of(pattern)), none)
+}
+
+pub spec fn tokens_from(pattern: [Character], before: Character?) -> [Token]? {
   decreases pattern.size
 
   first = pattern.first() else return []
   if is_backslash(first) {
     next = try pattern.get(1)
-    return [Token.ordinary(next)] + try tokens_from(pattern[2..])
+    return [Token.ordinary(letter_for(next, none))] + try tokens_from(pattern[2..], next)
   }
 
-  rest = try tokens_from(pattern[1..])
-  if is_question_mark(first) { return [Token.any_one] + rest }
-  if is_asterisk(first) { return [Token.any_run] + rest }
-  [Token.ordinary(first)] + rest
+  if is_question_mark(first) { return [Token.any_one] + try tokens_from(pattern[1..], none) }
+  if is_asterisk(first) { return [Token.any_run] + try tokens_from(pattern[1..], none) }
+  letter = letter_for(first, before)
+  [Token.ordinary(letter)] + try tokens_from(pattern[1..], letter.meant)
 }
 
 pub spec fn may_skip(approved: Pairs, character: Character) -> Bool {
@@ -62,9 +70,9 @@ pub spec fn fits(approved: Pairs, tokens: [Token], name: [Character]) -> Bool {
     :any_one => name.size > 0 and fits(approved, tokens[1..], name[1..])
     :any_run =>
       fits(approved, tokens[1..], name) or (name.size > 0 and fits(approved, tokens, name[1..]))
-    :ordinary(character) => (may_skip(approved, character) and fits(approved, tokens[1..], name))
+    :ordinary(letter) => (may_skip(approved, letter.written) and fits(approved, tokens[1..], name))
       or (name.size > 0
-        and approved.links(character, name[0])
+        and approved.links(letter.written, name[0])
         and fits(approved, tokens[1..], name[1..]))
   }
 }

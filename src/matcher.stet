@@ -27,8 +27,8 @@ fn step_for(token: Token, variants: Equivalences, spaces: Spaces) -> Step {
   match token {
     :any_one => Step { form: none, is_optional: false, repeats: false }
     :any_run => Step { form: none, is_optional: true, repeats: true }
-    :ordinary(character) => {
-      form = variants.standard(character)
+    :ordinary(letter) => {
+      form = variants.standard(letter.written)
       Step { form, is_optional: spaces.has(form), repeats: false }
     }
   }

@@ -2,13 +2,14 @@
 
 import ./characters { Character, characters }
 import ./fitting { merged, tokens_from, tokens_of, without_spaces }
+import ./letters { Letter }
 
 // With a mark, each of these is a different character, and so an ordinary one.
 pub const space = Character.unmarked(' ')
 pub const wide_space = Character.unmarked('\u{3000}')
 const backslash = Character.unmarked('\\')
 
-pub type Token = any_one | any_run | ordinary(Character)
+pub type Token = any_one | any_run | ordinary(Letter)
 
 // The pattern ends in a backslash, with no character for it to make ordinary.
 pub data TrailingBackslash {}
@@ -22,11 +23,11 @@ pub TrailingBackslash is Shown {
 pub fn is_space(character: Character) -> Bool { character == space or character == wide_space }
 
 // What a character stands for when no backslash comes before it.
-fn meaning(character: Character) -> Token {
+fn meaning(character: Character, before: Character?) -> Token {
   match character.code {
     0x3f | 0xff1f => :any_one  // ? and ？
     0x2a | 0xff0a => :any_run  // * and ＊
-    else => :ordinary(character)
+    else => :ordinary(Letter(character, before))
   }
 }
 
@@ -35,9 +36,10 @@ pub fn parse(pattern: Str) -> List<Token> fails TrailingBackslash {
   claim if succeeds { tokens_of(pattern) is some(all) and result == all }
 
   var tokens = List<Token>(), is_escaped = false
+  var before: Character? = none
   for character in characters(pattern) {
     spec unread = without_spaces(_rest.remaining())
-    spec rest = tokens_from(if is_escaped { [backslash] + unread } else { unread })
+    spec rest = tokens_from(if is_escaped { [backslash] + unread } else { unread }, before)
 
     invariant match rest {
       some(more) => tokens_of(pattern) is some(all) and all == tokens + more
@@ -45,14 +47,20 @@ pub fn parse(pattern: Str) -> List<Token> fails TrailingBackslash {
     }
 
     if is_space(character) { continue }
-    if is_escaped {
-      tokens.push(:ordinary(character))
-      is_escaped = false
-    } else if character == backslash {
+    if character == backslash and not is_escaped {
       is_escaped = true
-    } else {
-      tokens.push(meaning(character))
+      continue
     }
+
+    token = if is_escaped {
+      Token.ordinary(Letter(character, none))
+    } else {
+      meaning(character, before)
+    }
+
+    tokens.push(token)
+    before = if token is :ordinary(letter) { letter.meant } else { none }
+    is_escaped = false
   }
 
   if is_escaped { fail TrailingBackslash {} }

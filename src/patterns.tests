@@ -1,5 +1,13 @@
+fn character_of(spelling: Str) -> Character {
+  Character.parse(spelling) else panic("the tests pass single characters")
+}
+
 fn ordinary(spelling: Str) -> Token {
-  :ordinary(Character.parse(spelling) else panic("the tests pass single characters"))
+  :ordinary(Letter { written: character_of(spelling), meant: character_of(spelling) })
+}
+
+fn copy_of(spelling: Str) -> Token {
+  :ordinary(Letter { written: character_of("々"), meant: character_of(spelling) })
 }
 
 test "wildcards come in both widths, and both kinds of space are dropped" {
@@ -29,4 +37,19 @@ test "a backslash with no character after it is refused" {
 
 test "only runs that are side by side are merged" {
   expect merge_runs(parse(`**＊??* *高高\*\**`)) == parse(`*??*高高\*\**`)
+}
+
+test "each 々 after an ordinary character is a copy of it, mark and all" {
+  first = each("佐", "葛\u{e0100}", "ﾀﾞ", "々\u{fe00}")
+  expect parse("{first}々\u{3000}々") == [ordinary(first), copy_of(first), copy_of(first)]
+  expect parse(`\?々`) == [ordinary("?"), copy_of("?")]
+}
+
+test "a 々 repeats nothing at the start, or after a wildcard or a backslash" {
+  expect parse(each("", " ", "佐?", "佐＊", `佐\`) + each("々", "々々")).last() == ordinary("々")
+}
+
+test "a 々 with a mark repeats nothing, and nor does any other sign" {
+  sign = each("々\u{fe00}", "々\u{3099}", "〻", "ゝ", "ヽ", "\u{3003}", "仝")
+  expect parse("佐{sign}") == [ordinary("佐"), ordinary(sign)]
 }

@@ -36,7 +36,7 @@ pub proof fn needs_each_character(
 ) {
   require not may_skip(approved, needed)
   decreases tokens.size + name.size
-  claim if fits(approved, tokens, name) and tokens.has(:ordinary(needed)) {
+  claim if fits(approved, tokens, name) and tokens.has(:ordinary(letter_for(needed, none))) {
     name.any(form => approved.links(needed, form))
   }
 
@@ -67,13 +67,13 @@ pub proof fn more_links_fit_more(fewer: Pairs, more: Pairs, tokens: [Token], nam
 }
 
 pub spec fn as_ordinary(pattern: [Character]) -> [Token] {
-  pattern.map(character => Token.ordinary(character))
+  pattern.map(character => Token.ordinary(letter_for(character, none)))
 }
 
 pub proof fn reads_a_plain_pattern(pattern: [Character]) {
   require is_plain(pattern)
   decreases pattern.size
-  claim tokens_from(pattern) is some(tokens) and tokens == as_ordinary(pattern)
+  claim tokens_from(pattern, none) is some(tokens) and tokens == as_ordinary(pattern)
 
   if pattern.size > 0 { reads_a_plain_pattern(pattern[1..]) }
 }
