@@ -27,19 +27,28 @@ pub fn Place.is_after(self, other: Place?) -> Bool {
 // False if a backslash has no character after it.
 pub spec fn is_pattern(text: Str) -> Bool { fitting.tokens_of(text) is not none }
 
-// True if there's such a record, and the pattern fits its name when these pairs are approved.
+// True if there's such a record, and the pattern fits its name when these pairs are approved and a
+// 々 may be read as a copy.
 pub spec fn NameIndex.fits(self, approved: Pairs, id: RecordId, pattern: Str) -> Bool {
   opaque
 
   @name(id) is some(name)
     and fitting.tokens_of(pattern) is some(tokens)
-    and fitting.fits_name(approved, tokens, name)
+    and fitting.fits_name(approved, :with_repeats, tokens, name)
+}
+
+// True if it fits with no pairs approved, and with every 々 as it's written.
+pub spec fn NameIndex.fits_exactly(self, id: RecordId, pattern: Str) -> Bool {
+  opaque
+
+  @name(id) is some(name)
+    and fitting.tokens_of(pattern) is some(tokens)
+    and fitting.fits_name(Pairs.empty(), :as_written, tokens, name)
 }
 
 // True if a record that fits now belongs at this place.
 pub spec fn NameIndex.has_match_at(self, place: Place, pattern: Str) -> Bool {
-  @fits(@approved(), place.id, pattern)
-    and place.is_exact == @fits(Pairs.empty(), place.id, pattern)
+  @fits(@approved(), place.id, pattern) and place.is_exact == @fits_exactly(place.id, pattern)
 }
 
 // The ids of all the exact matches, or of all the variants.
@@ -83,9 +92,9 @@ pub spec fn NameIndex.leaves_out(
 }
 
 // Finds the records whose whole name fits the pattern, apart from spaces and approved variants. `?`
-// stands for one character and `*` for any run, and a backslash makes the next one ordinary. A
-// match is exact if it would fit with no pairs approved. Those come first, and each kind is in
-// order of id.
+// stands for one character and `*` for any run, and a backslash makes the next one ordinary. A 々
+// also stands for the character that it repeats. A match is exact if it would fit without that, and
+// with no pairs approved. Those come first, and each kind is in order of id.
 pub fn NameIndex.lookup(self, pattern: Str, limit: Limit, after: Place? = none) -> Page
     fails TrailingBackslash {
   from self
@@ -155,16 +164,17 @@ fn NameIndex.exact_and_variant_ids(self, pattern: Str) -> (List<RecordId>, List<
 
   tokens = patterns.parse(pattern)
   no_pairs = Equivalences.new()
-  var with_pairs = Matcher.new(tokens, @equivalences), without_pairs = Matcher.new(tokens, no_pairs)
+  var with_pairs = Matcher.new(tokens, @equivalences, :with_repeats)
+  var without_pairs = Matcher.new(tokens, no_pairs, :as_written)
   var exact = List<RecordId>(), variants = List<RecordId>()
   ids = @worth_trying(tokens)
   for at, id in ids {
     invariant every name: Text {
-      with_pairs.accepts(name) == fitting.fits_name(@approved(), tokens, name)
+      with_pairs.accepts(name) == fitting.fits_name(@approved(), :with_repeats, tokens, name)
     }
 
     invariant every name: Text {
-      without_pairs.accepts(name) == fitting.fits_name(Pairs.empty(), tokens, name)
+      without_pairs.accepts(name) == fitting.fits_name(Pairs.empty(), :as_written, tokens, name)
     }
 
     invariant exact
@@ -174,7 +184,7 @@ fn NameIndex.exact_and_variant_ids(self, pattern: Str) -> (List<RecordId>, List<
 
     name = @filed_name(id)
     prove with_pairs.accepts(name) == @fits(@approved(), id, pattern)
-    prove without_pairs.accepts(name) == @fits(Pairs.empty(), id, pattern)
+    prove without_pairs.accepts(name) == @fits_exactly(id, pattern)
     if not with_pairs.fits(name) { continue }
     if without_pairs.fits(name) { exact.push(id) } else { variants.push(id) }
   }
@@ -193,7 +203,9 @@ fn NameIndex.exact_and_variant_ids(self, pattern: Str) -> (List<RecordId>, List<
 fn NameIndex.worth_trying(self, tokens: [Token]) -> List<RecordId> {
   claim are_rising(result) and result.all(id => @names.has(id))
   claim every id: RecordId {
-    if @name(id) is some(name) and fitting.fits_name(@approved(), tokens, name) { result.has(id) }
+    if @name(id) is some(name) and fitting.fits_name(@approved(), :with_repeats, tokens, name) {
+      result.has(id)
+    }
   }
 
   classes = @needed_classes(tokens)
@@ -205,7 +217,7 @@ fn NameIndex.worth_trying(self, tokens: [Token]) -> List<RecordId> {
 // True if every name that fits has one of these characters.
 spec fn NameIndex.is_needed(self, class: [Character], tokens: [Token]) -> Bool {
   every name: Text {
-    if fitting.fits_name(@approved(), tokens, name) {
+    if fitting.fits_name(@approved(), :with_repeats, tokens, name) {
       characters_of(name).any(form => class.has(form))
     }
   }
@@ -222,20 +234,17 @@ fn NameIndex.needed_classes(self, tokens: [Token]) -> List<List<Character>> {
 
     :ordinary(letter) = token else continue
     character = letter.written
+    if letter.meant != character { continue }  // The name may have it twice, and no 々.
     form = @equivalences.standard(character)
     if spaces.has(form) or not seen.add(form) { continue }
     class = @equivalences.class_of(character)
     prove every name: Text {
-      if fitting.fits_name(@approved(), tokens, name) {
+      if fitting.fits_name(@approved(), :with_repeats, tokens, name) {
         characters_of(name).any(used => class.has(used))
       }
     } by {
-      fitting.needs_each_character(
-        @approved(),
-        tokens,
-        fitting.without_spaces(characters_of(name)),
-        character,
-      )
+      fitting.needs_each_character(@approved(), tokens, fitting.letters_of(name), character)
+      fitting.letters_come_from_the_name(fitting.without_spaces(characters_of(name)), none)
     }
 
     classes.push(class)

@@ -158,8 +158,9 @@ pub fn approving_hides_nobody(
     fitting.more_links_fit_more(
       before,
       index.approved(),
+      :with_repeats,
       tokens,
-      without_spaces(characters_of(name)),
+      fitting.letters_of(name),
     )
   }
 
@@ -171,9 +172,15 @@ pub proof fn finds_all_that_a_search_does(index: NameIndex, id: RecordId, query:
   require fitting.is_plain(characters_of(query))
   claim if index.search(query).any(found => found.id == id) { is_looked_up(index, id, query) }
 
-  fitting.reads_a_plain_pattern(without_spaces(characters_of(query)))
+  fitting.reads_a_plain_pattern(without_spaces(characters_of(query)), none)
   if index.name(id) is some(name) and index.is_match(id, query) {
-    fitting.fits_an_equal_name(index.approved(), characters_of(query), characters_of(name))
+    fitting.fits_an_equal_name(
+      index.approved(),
+      characters_of(query),
+      characters_of(name),
+      fitting.letters_of(query),
+      fitting.letters_of(name),
+    )
   }
 }
 
@@ -206,8 +213,8 @@ pub proof fn paging_shows_everyone_once(visits: [Visit], pattern: Str, id: Recor
     visits.any(visit => visit.shows(id))
   }
 
-  is_exact =
-    fitting.tokens_of(pattern) is some(tokens) and fitting.fits_name(Pairs.empty(), tokens, name)
+  is_exact = fitting.tokens_of(pattern) is some(tokens)
+    and fitting.fits_name(Pairs.empty(), :as_written, tokens, name)
   place = Place { id, is_exact }
   always_fits = visits.all(visit => visit.index.fits(visit.index.approved(), id, pattern))
 

@@ -4,7 +4,7 @@
 part lemmas/fitting
 
 import ./characters { Character, characters_of }
-import ./letters { Letter }
+import ./letters { Letter, Reading }
 import ./pairs { Pairs }
 import ./patterns { Token }
 
@@ -49,30 +49,59 @@ pub spec fn tokens_from(pattern: [Character], before: Character?) -> [Token]? {
   [Token.ordinary(letter)] + try tokens_from(pattern[1..], letter.meant)
 }
 
-pub spec fn may_skip(approved: Pairs, character: Character) -> Bool {
+pub spec fn letters_of(name: Str) -> [Letter] {
+  letters_from(without_spaces(characters_of(name)), none)
+}
+
+pub spec fn letters_from(name: [Character], before: Character?) -> [Letter] {
+  decreases name.size
+  claim spelling(result) == name
+
+  first = name.first() else return []
+  letter = letter_for(first, before)
+  [letter] + letters_from(name[1..], letter.meant)
+}
+
+pub spec fn is_like_a_space(approved: Pairs, character: Character) -> Bool {
   approved.links(character, Character.unmarked('\u{20}'))
     or approved.links(character, Character.unmarked('\u{3000}'))
 }
 
-pub spec fn fits_name(approved: Pairs, tokens: [Token], name: Str) -> Bool {
-  fits(approved, tokens, without_spaces(characters_of(name)))
+pub spec fn may_skip(approved: Pairs, reading: Reading, letter: Letter) -> Bool {
+  is_like_a_space(approved, letter.written)
+    or (reading is :with_repeats and is_like_a_space(approved, letter.meant))
 }
 
-pub spec fn fits(approved: Pairs, tokens: [Token], name: [Character]) -> Bool {
+pub spec fn are_alike(approved: Pairs, reading: Reading, wanted: Letter, found: Letter) -> Bool {
+  if approved.links(wanted.written, found.written) { return true }
+  reading is :with_repeats
+    and (approved.links(wanted.written, found.meant)
+      or approved.links(wanted.meant, found.written)
+      or approved.links(wanted.meant, found.meant))
+}
+
+pub spec fn fits_name(approved: Pairs, reading: Reading, tokens: [Token], name: Str) -> Bool {
+  fits(approved, reading, tokens, letters_of(name))
+}
+
+pub spec fn fits(approved: Pairs, reading: Reading, tokens: [Token], name: [Letter]) -> Bool {
   decreases tokens.size + name.size
 
-  if name.size > 0 and may_skip(approved, name[0]) and fits(approved, tokens, name[1..]) {
+  if name.size > 0
+      and may_skip(approved, reading, name[0])
+      and fits(approved, reading, tokens, name[1..]) {
     return true
   }
 
   first = tokens.first() else return name.is_empty()
   match first {
-    :any_one => name.size > 0 and fits(approved, tokens[1..], name[1..])
-    :any_run =>
-      fits(approved, tokens[1..], name) or (name.size > 0 and fits(approved, tokens, name[1..]))
-    :ordinary(letter) => (may_skip(approved, letter.written) and fits(approved, tokens[1..], name))
+    :any_one => name.size > 0 and fits(approved, reading, tokens[1..], name[1..])
+    :any_run => fits(approved, reading, tokens[1..], name)
+      or (name.size > 0 and fits(approved, reading, tokens, name[1..]))
+    :ordinary(letter) => (may_skip(approved, reading, letter)
+        and fits(approved, reading, tokens[1..], name))
       or (name.size > 0
-        and approved.links(letter.written, name[0])
-        and fits(approved, tokens[1..], name[1..]))
+        and are_alike(approved, reading, letter, name[0])
+        and fits(approved, reading, tokens[1..], name[1..]))
   }
 }

@@ -5,7 +5,7 @@ fn fits(pattern: Str, name: Str, approved: [(Str, Str)] = []) -> Bool {
   }
 
   tokens = patterns.parse(pattern)
-  var matcher = Matcher.new(tokens, variants)
+  var matcher = Matcher.new(tokens, variants, each(Reading.all))
 
   // Nothing may be left over from the name before.
   _ = matcher.fits("アン・リー")

@@ -11,7 +11,7 @@ const takahashis: List<Text> = [
   "髙橋\u{3000}一",
 ]
 
-fn index_of(names: [Text]) -> NameIndex {
+pub fn index_of(names: [Text]) -> NameIndex {
   var index = NameIndex.new(seed: 0)
   for name in names { _ = index.add(name) }
   index
@@ -22,12 +22,12 @@ fn ids_on(page: Page) -> Text {
   page.matches.map(found => "{found.id}{if found.is_exact { "" } else { "v" }}").join(" ")
 }
 
-fn summary(page: Page) -> Text {
+pub fn summary(page: Page) -> Text {
   more = if page.has_more { ", more" } else { "" }
   "[{ids_on(page)}] of {page.exact_total} and {page.variant_total}{more}"
 }
 
-fn finds(index: NameIndex, pattern: Str) -> Text { ids_on(index.lookup(pattern, limit: 100)) }
+pub fn finds(index: NameIndex, pattern: Str) -> Text { ids_on(index.lookup(pattern, limit: 100)) }
 
 test "a name is found by part of it, however it's spaced" {
   var index = index_of(takahashis)

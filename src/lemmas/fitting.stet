@@ -3,10 +3,16 @@
 part of fitting
 
 // If a pattern fits a name, each ending of the pattern fits some ending of the name.
-pub proof fn needs_its_ending(approved: Pairs, tokens: [Token], name: [Character], start: Int) {
+pub proof fn needs_its_ending(
+  approved: Pairs,
+  reading: Reading,
+  tokens: [Token],
+  name: [Letter],
+  start: Int,
+) {
   require 0 <= start <= tokens.size
-  require every at in 0..=name.size { not fits(approved, tokens[start..], name[at..]) }
-  claim not fits(approved, tokens, name)
+  require every at in 0..=name.size { not fits(approved, reading, tokens[start..], name[at..]) }
+  claim not fits(approved, reading, tokens, name)
 }
 
 pub spec fn merged(tokens: [Token]) -> [Token] {
@@ -15,29 +21,49 @@ pub spec fn merged(tokens: [Token]) -> [Token] {
   [first] + merged(tokens[1..])
 }
 
-pub proof fn merging_changes_nothing(approved: Pairs, tokens: [Token], name: [Character]) {
+pub proof fn merging_changes_nothing(
+  approved: Pairs,
+  reading: Reading,
+  tokens: [Token],
+  name: [Letter],
+) {
   decreases tokens.size + name.size
-  claim fits(approved, merged(tokens), name) == fits(approved, tokens, name)
+  claim fits(approved, reading, merged(tokens), name) == fits(approved, reading, tokens, name)
 
   if tokens.size > 0 {
-    merging_changes_nothing(approved, tokens[1..], name)
+    merging_changes_nothing(approved, reading, tokens[1..], name)
     if name.size > 0 {
-      merging_changes_nothing(approved, tokens, name[1..])
-      merging_changes_nothing(approved, tokens[1..], name[1..])
+      merging_changes_nothing(approved, reading, tokens, name[1..])
+      merging_changes_nothing(approved, reading, tokens[1..], name[1..])
     }
+  }
+}
+
+// A 々 only repeats a character that the name has.
+pub proof fn letters_come_from_the_name(name: [Character], before: Character?) {
+  decreases name.size
+  claim every letter in letters_from(name, before) {
+    name.has(letter.written) and (name.has(letter.meant) or before == letter.meant)
+  }
+
+  if name.size > 0 {
+    letters_come_from_the_name(name[1..], letter_for(name[0], before).meant)
   }
 }
 
 pub proof fn needs_each_character(
   approved: Pairs,
   tokens: [Token],
-  name: [Character],
+  name: [Letter],
   needed: Character,
 ) {
-  require not may_skip(approved, needed)
+  require not is_like_a_space(approved, needed)
   decreases tokens.size + name.size
-  claim if fits(approved, tokens, name) and tokens.has(:ordinary(letter_for(needed, none))) {
-    name.any(form => approved.links(needed, form))
+  claim if fits(approved, :with_repeats, tokens, name)
+      and tokens.has(:ordinary(letter_for(needed, none))) {
+    name.any(
+      letter => approved.links(needed, letter.written) or approved.links(needed, letter.meant)
+    )
   }
 
   if tokens.size > 0 {
@@ -49,7 +75,14 @@ pub proof fn needs_each_character(
   }
 }
 
-pub proof fn more_links_fit_more(fewer: Pairs, more: Pairs, tokens: [Token], name: [Character]) {
+// Nothing stops fitting when more characters are linked, or when repeats are read.
+pub proof fn more_links_fit_more(
+  fewer: Pairs,
+  more: Pairs,
+  reading: Reading,
+  tokens: [Token],
+  name: [Letter],
+) {
   require every a: Character {
     every b: Character {
       if fewer.links(a, b) { more.links(a, b) }
@@ -57,36 +90,56 @@ pub proof fn more_links_fit_more(fewer: Pairs, more: Pairs, tokens: [Token], nam
   }
 
   decreases tokens.size + name.size
-  claim if fits(fewer, tokens, name) { fits(more, tokens, name) }
+  claim if fits(fewer, reading, tokens, name) { fits(more, :with_repeats, tokens, name) }
 
-  if name.size > 0 { more_links_fit_more(fewer, more, tokens, name[1..]) }
+  if name.size > 0 { more_links_fit_more(fewer, more, reading, tokens, name[1..]) }
   if tokens.size > 0 {
-    more_links_fit_more(fewer, more, tokens[1..], name)
-    if name.size > 0 { more_links_fit_more(fewer, more, tokens[1..], name[1..]) }
+    more_links_fit_more(fewer, more, reading, tokens[1..], name)
+    if name.size > 0 {
+      more_links_fit_more(fewer, more, reading, tokens[1..], name[1..])
+    }
   }
 }
 
-pub spec fn as_ordinary(pattern: [Character]) -> [Token] {
-  pattern.map(character => Token.ordinary(letter_for(character, none)))
+pub spec fn as_ordinary(pattern: [Letter]) -> [Token] {
+  pattern.map(letter => Token.ordinary(letter))
 }
 
-pub proof fn reads_a_plain_pattern(pattern: [Character]) {
+pub proof fn reads_a_plain_pattern(pattern: [Character], before: Character?) {
   require is_plain(pattern)
   decreases pattern.size
-  claim tokens_from(pattern, none) is some(tokens) and tokens == as_ordinary(pattern)
+  claim tokens_from(pattern, before) is some(tokens)
+    and tokens == as_ordinary(letters_from(pattern, before))
 
-  if pattern.size > 0 { reads_a_plain_pattern(pattern[1..]) }
+  if pattern.size > 0 {
+    reads_a_plain_pattern(pattern[1..], letter_for(pattern[0], before).meant)
+  }
 }
 
+pub spec fn spelling(text: [Letter]) -> [Character] { text.map(letter => letter.written) }
+
 // Where only one side has a space, the other has a variant of it, which may be skipped.
-pub proof fn fits_an_equal_name(approved: Pairs, pattern: [Character], name: [Character]) {
+pub proof fn fits_an_equal_name(
+  approved: Pairs,
+  pattern: [Character],
+  name: [Character],
+  wanted: [Letter],
+  found: [Letter],
+) {
   require name.size == pattern.size,
     every at in 0..name.size { approved.links(name[at], pattern[at]) }
+  require spelling(wanted) == without_spaces(pattern), spelling(found) == without_spaces(name)
   decreases name.size
-  claim fits(approved, as_ordinary(without_spaces(pattern)), without_spaces(name))
+  claim fits(approved, :with_repeats, as_ordinary(wanted), found)
 
   if name.size > 0 {
-    fits_an_equal_name(approved, pattern[1..], name[1..])
+    fits_an_equal_name(
+      approved,
+      pattern[1..],
+      name[1..],
+      wanted[without_spaces(pattern[..1]).size..],
+      found[without_spaces(name[..1]).size..],
+    )
     pairs.links_back(approved, name[0], pattern[0])
   }
 }

@@ -5,11 +5,12 @@ part of matcher
 spec fn is_right(
   fits_from: [Bool],
   variants: Equivalences,
+  reading: Reading,
   tokens: [Token],
-  name: [Character],
+  name: [Letter],
 ) -> Bool {
   fits_from.size == name.size + 1 and every at in 0..=name.size {
-    fits_from[at] == fitting.fits(variants.approved, tokens, name[at..])
+    fits_from[at] == fitting.fits(variants.approved, reading, tokens, name[at..])
   }
 }
 
@@ -18,7 +19,7 @@ spec fn follows(
   before: [Bool],
   after: [Bool],
   step: Step,
-  forms: [Standard],
+  forms: [Forms],
   spaces: Spaces,
   at: Int,
 ) -> Bool {
@@ -29,35 +30,36 @@ spec fn follows(
   if at == forms.size { return after[at] == (step.is_optional and before[at]) }
   after[at]
     == ((step.is_optional and before[at])
-      or ((step.form is none or step.form == forms[at]) and before[at + 1])
-      or ((step.repeats or spaces.has(forms[at])) and after[at + 1]))
+      or (step.takes(forms[at]) and before[at + 1])
+      or ((step.repeats or forms[at].may_skip(spaces)) and after[at + 1]))
 }
 
 proof fn stays_right(
   before: [Bool],
   after: [Bool],
-  forms: [Standard],
+  forms: [Forms],
   variants: Equivalences,
+  reading: Reading,
   tokens: [Token],
-  name: [Character],
+  name: [Letter],
   start: Int,
 ) {
   spec spaces = Spaces.of(variants)
 
   require tokens.size > 0, 0 <= start <= name.size, after.size == before.size
-  require forms == name.map(character => variants.standard(character))
-  require is_right(before, variants, tokens[1..], name)
+  require forms == name.map(letter => Forms.of(letter, variants, reading))
+  require is_right(before, variants, reading, tokens[1..], name)
   require every at in 0..=forms.size {
-    follows(before, after, step_for(tokens[0], variants, spaces), forms, spaces, at)
+    follows(before, after, step_for(tokens[0], variants, reading, spaces), forms, spaces, at)
   }
 
   decreases name.size - start
 
   claim every at in start..=name.size {
-    after[at] == fitting.fits(variants.approved, tokens, name[at..])
+    after[at] == fitting.fits(variants.approved, reading, tokens, name[at..])
   }
 
   if start < name.size {
-    stays_right(before, after, forms, variants, tokens, name, start + 1)
+    stays_right(before, after, forms, variants, reading, tokens, name, start + 1)
   }
 }
