@@ -1,17 +1,27 @@
-// Runs lookups beside a plain version that tries every choice of what to skip, and every length of
-// each run. It keeps its names and pairs in the same model as searches do, with other spellings.
+// Runs lookups beside a plain version that tries every choice of what to skip, of which 々 to spell
+// out, and every length of each run. It keeps its names and pairs in the same model as searches do,
+// with other spellings.
 
 import itaiji { NameIndex, Place, RecordId }
 import random
 import ./model { Form, Model, Name }
 
-const spellings: List<Text> = [" ", "\u{3000}", "*", `\`, "・", "辺", "邉", "邉\u{e0100}"]
+const spellings: List<Text> = [" ", "\u{3000}", "*", `\`, "・", "辺", "邉", "邉\u{e0100}", "々"]
+const repeat_sign: Form = 8
 
 fn is_space(form: Form) -> Bool { form is 0 | 1 }
 fn needs_backslash(form: Form) -> Bool { form is 2 | 3 }
 fn spell(name: [Form]) -> Text { name.map(form => spellings[form]).join("") }
 
-type Piece = one | run | plain(Form)
+type Piece = one | run | plain(Form) | escaped_sign
+
+fn Piece.form(self) -> Form? {
+  match self {
+    :one | :run => none
+    :plain(form) => form
+    :escaped_sign => repeat_sign
+  }
+}
 
 fn spell_pattern(pattern: [Piece]) -> Text {
   var text = ""
@@ -19,6 +29,7 @@ fn spell_pattern(pattern: [Piece]) -> Text {
     match piece {
       :one => text.add("?")
       :run => text.add("*")
+      :escaped_sign => text.add(`\々`)
       :plain(form) => text.add((if needs_backslash(form) { `\` } else { "" }) + spellings[form])
     }
   }
@@ -43,6 +54,7 @@ fn fits_as_it_is(model: Model, pattern: [Piece], name: [Form]) -> Bool {
     does_start = match first {
       :one => size == 1
       :run => true
+      :escaped_sign => model.are_equal([repeat_sign], name[..size])
       :plain(form) => model.are_equal([form], name[..size])
     }
 
@@ -52,26 +64,55 @@ fn fits_as_it_is(model: Model, pattern: [Piece], name: [Form]) -> Bool {
   false
 }
 
+// Lists every way to replace some of the signs with the characters that they repeat.
+fn readings<T: Plain + Equal>(items: [T], sign: T, is_repeatable: fn(T) -> Bool) -> List<List<T>> {
+  var ways: List<List<T>> = [[]]
+  for at, item in items {
+    var options: List<T> = [item]
+    if item == sign and items[..at].last_where(other => other != sign) is some(before) {
+      if is_repeatable(before) { options.push(before) }
+    }
+
+    ways = options.flat_map(option => ways.map(way => way + [option]))
+  }
+
+  ways
+}
+
+fn kept_forms(name: [Form]) -> Name { name.filter(form => not is_space(form)) }
+
+fn kept_pieces(pattern: [Piece]) -> List<Piece> {
+  pattern.filter(piece => not (piece is :plain(form) and is_space(form)))
+}
+
+fn is_exact(pattern: [Piece], name: [Form]) -> Bool {
+  fits_as_it_is(Model {}, kept_pieces(pattern), kept_forms(name))
+}
+
 fn fits(model: Model, pattern: [Piece], name: [Form]) -> Bool {
   skippable = model.equal_forms(0) + model.equal_forms(1)
-  pieces = pattern.filter(piece => not (piece is :plain(form) and is_space(form)))
-  names = choices(name.filter(form => not is_space(form)), form => skippable.has(form))
-  choices(pieces, piece => piece is :plain(form) and skippable.has(form))
+  names = readings(kept_forms(name), repeat_sign, _ => true)
+    .flat_map(forms => choices(forms, form => skippable.has(form)))
+
+  readings(kept_pieces(pattern), Piece.plain(repeat_sign), piece => piece is :plain(_))
+    .flat_map(
+      pieces => choices(pieces, piece => piece.form() is some(form) and skippable.has(form))
+    )
     .any(chosen => names.any(forms => fits_as_it_is(model, chosen, forms)))
 }
 
 fn places(model: Model, pattern: [Piece]) -> List<Place> {
   fitting = model.names.filter((_, name) => fits(model, pattern, name))
-  fitting.keys()
-    .map(id => Place { id, is_exact: fits(Model {}, pattern, fitting[id]) })
-    .sorted_by(order)
+  fitting.keys().map(id => Place { id, is_exact: is_exact(pattern, fitting[id]) }).sorted_by(order)
 }
 
 fn order(place: Place) -> (Bool, Int) { (not place.is_exact, Int(place.id)) }
 
 data Both { index: NameIndex, model: Model = Model {} }
 
-fn random_form(edit rng: random.Rng) -> Form { Form(rng.below(spellings.size)) }
+fn random_form(edit rng: random.Rng) -> Form {
+  if rng.below(8) == 0 { repeat_sign } else { Form(rng.below(spellings.size)) }
+}
 
 fn random_name(edit rng: random.Rng) -> Name {
   List.filled_by(rng.below(6), _ => random_form(edit rng))
@@ -81,6 +122,7 @@ fn random_pattern(edit rng: random.Rng) -> List<Piece> {
   List.filled_by(rng.below(6), _ => match rng.below(6) {
     0 => Piece.one
     1 | 2 => Piece.run
+    3 if rng.below(4) == 0 => Piece.escaped_sign
     else => Piece.plain(random_form(edit rng))
   })
 }
@@ -165,4 +207,20 @@ test "paging through changes shows nobody twice, and all who fitted throughout" 
   }
 
   expect always_fitted.all(id => seen.has(id))
+}
+
+test "a doubled character is found either way, whatever is around it or approved" (seed: u64) {
+  var both = Both { index: NameIndex.new(seed) }, rng = random.new(seed)
+  for _ in 0..40 { both.change(edit rng) }
+  (start, end, form) = (random_name(edit rng), random_name(edit rng), random_form(edit rng))
+  if is_space(form) { return }
+
+  names = [start + [form, form] + end, start + [form, repeat_sign] + end]
+  ids = names.map(name => both.index.add(spell(name)))
+  for typed in names {
+    page = both.index.lookup(spell_pattern(typed.map(next => Piece.plain(next))), limit: 100)
+    for at, id in ids {
+      expect page.matches.count(found => found.id == id and found.name == spell(names[at])) == 1
+    }
+  }
 }

@@ -3,11 +3,11 @@
 
 import itaiji { Overlap, Record, RecordId }
 
-pub type Form = Int where 0 <= it < 8
+pub type Form = Int where 0 <= it < 9
 pub type Name = List<Form>
 
 // These take from one to seven bytes, and two are prefixes of others.
-pub const spellings: List<Text> = ["辺", "邊", "邉", "邉\u{e0100}", "𠮷", "a", "タ", "タ゛"]
+pub const spellings: List<Text> = ["辺", "邊", "邉", "邉\u{e0100}", "𠮷", "a", "タ", "タ゛", "々"]
 
 pub fn spell(name: [Form]) -> Text { name.map(form => spellings[form]).join("") }
 
