@@ -12,9 +12,10 @@ import ./src/counts
 import ./src/equivalences { Equivalences, Plan, Regrouping, Standard }
 import ./src/fitting
 import ./src/hash_table { HashTable, Hashed }
+import ./src/letters { Letter, repeat_sign }
 import ./src/matcher { Matcher, Spaces }
 import ./src/names { Names, are_rising }
-import ./src/occurrences { Occurrences }
+import ./src/occurrences { Occurrences, has_twice }
 import ./src/pairs
 import ./src/patterns { Token }
 import ./src/standardized
@@ -57,6 +58,16 @@ pub type NameIndex {
       match @names.get(id) {
         some(name) => is_listed == characters_of(name).has(character)
         none => not is_listed or Int(id) < @names.ids_used()
+      }
+    }
+  }
+  // The same goes for the characters that it has more than once.
+  claim every id: RecordId {
+    every character: Character {
+      is_doubled = @occurrences.doubled(character).has(id)
+      match @names.get(id) {
+        some(name) => is_doubled == has_twice(characters_of(name), character)
+        none => not is_doubled or Int(id) < @names.ids_used()
       }
     }
   }

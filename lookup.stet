@@ -198,8 +198,8 @@ fn NameIndex.exact_and_variant_ids(self, pattern: Str) -> (List<RecordId>, List<
   (exact, variants)
 }
 
-// Returns some records in order, which include all that fit. A name has to have a form of each
-// ordinary character that can't be skipped, so only the rarest one's records need to be tried.
+// Returns some records in order, which include all that fit. A name has to meet every need of the
+// pattern, so only the records that meet the rarest have to be tried.
 fn NameIndex.worth_trying(self, tokens: [Token]) -> List<RecordId> {
   claim are_rising(result) and result.all(id => @names.has(id))
   claim every id: RecordId {
@@ -208,47 +208,65 @@ fn NameIndex.worth_trying(self, tokens: [Token]) -> List<RecordId> {
     }
   }
 
-  classes = @needed_classes(tokens)
-  rarest = classes.min_by(class => equivalences.total_cost(class, form => @occurrences.count(form)))
-    else return @names.ids()
-  @containing_any(Set.of(rarest))
+  needs = @needs(tokens)
+  rarest = needs.min_by(need => @cost(need)) else return @names.ids()
+  ids = @containing_any(Set.of(rarest.any_of))
+  form = rarest.or_twice else return ids
+  in_order(ids + @occurrences.doubled(form).filter(id => @names.has(id)))
 }
 
-// True if every name that fits has one of these characters.
-spec fn NameIndex.is_needed(self, class: [Character], tokens: [Token]) -> Bool {
+// A name meets this if it has any of these characters, or has the other one twice.
+data Need { any_of: List<Character>, or_twice: Character? = none }
+
+fn NameIndex.cost(self, need: Need) -> i128 {
+  doubles = if need.or_twice is some(form) { @occurrences.doubled(form).size } else { 0 }
+  equivalences.total_cost(need.any_of, form => @occurrences.count(form)) + doubles
+}
+
+spec fn Need.is_met_by(self, name: [Character]) -> Bool {
+  name.any(form => @any_of.has(form)) or (@or_twice is some(form) and has_twice(name, form))
+}
+
+// True if every name that fits meets the need.
+spec fn NameIndex.is_needed(self, need: Need, tokens: [Token]) -> Bool {
   every name: Text {
     if fitting.fits_name(@approved(), :with_repeats, tokens, name) {
-      characters_of(name).any(form => class.has(form))
+      need.is_met_by(characters_of(name))
     }
   }
 }
 
-// Each class is walked only once, however often the pattern has its forms.
-fn NameIndex.needed_classes(self, tokens: [Token]) -> List<List<Character>> {
-  claim every class in result { @is_needed(class, tokens) }
+// Each class is walked at most once with a 々 after it and once without, however often the pattern
+// has its forms.
+fn NameIndex.needs(self, tokens: [Token]) -> List<Need> {
+  claim every need in result { @is_needed(need, tokens) }
 
   spaces = Spaces.of(@equivalences)
-  var classes = List<List<Character>>(), seen = Set<Standard>()
-  for token in tokens {
-    invariant every done in classes { @is_needed(done, tokens) }
+  needs_copies = tokens.any(token => token is :ordinary(letter) and letter.is_copy())
+    and not spaces.has(@equivalences.standard(repeat_sign))
+  signs = if needs_copies { @equivalences.class_of(repeat_sign) } else { [] }
+  var needs = List<Need>(), seen = Set<(Standard, Bool)>()
+  for at, token in tokens {
+    invariant every done in needs { @is_needed(done, tokens) }
 
     :ordinary(letter) = token else continue
+    if letter.is_copy() { continue }  // It's part of the need for the character that it repeats.
     character = letter.written
-    if letter.meant != character { continue }  // The name may have it twice, and no 々.
     form = @equivalences.standard(character)
-    if spaces.has(form) or not seen.add(form) { continue }
+    is_doubled =
+      needs_copies and tokens.get(at + 1) == Token.ordinary(Letter(repeat_sign, character))
+    if spaces.has(form) or not seen.add((form, is_doubled)) { continue }
     class = @equivalences.class_of(character)
-    prove every name: Text {
-      if fitting.fits_name(@approved(), :with_repeats, tokens, name) {
-        characters_of(name).any(used => class.has(used))
-      }
-    } by {
-      fitting.needs_each_character(@approved(), tokens, fitting.letters_of(name), character)
-      fitting.letters_come_from_the_name(fitting.without_spaces(characters_of(name)), none)
-    }
-
-    classes.push(class)
+    need = if is_doubled { @need_for_two(class, signs) } else { Need { any_of: class } }
+    needs.push(need)
   }
 
-  classes
+  needs
+}
+
+// A name that doubles a class has a 々, or has its commonest form twice, or else has another of its
+// forms. So `田々*` needn't try everyone who has one 田.
+fn NameIndex.need_for_two(self, class: [Character], signs: [Character]) -> Need {
+  commonest: Character? = class.max_by(form => @occurrences.count(form))
+  Need { any_of: signs + class.filter(form => form != commonest), or_twice: commonest }
 }

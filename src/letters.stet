@@ -13,5 +13,7 @@ pub fn Letter.new(written: Character, before: Character?) -> Letter {
   Letter { written, meant: if written == repeat_sign { before else written } else { written } }
 }
 
+pub fn Letter.is_copy(self) -> Bool { @meant != @written }
+
 // With repeats, a 々 counts as the character that it repeats, as well as for itself.
 pub type Reading = as_written | with_repeats

@@ -27,7 +27,7 @@ data Forms { written: Standard, meant: Standard }
 
 fn Forms.of(letter: Letter, variants: Equivalences, reading: Reading) -> Forms {
   written = variants.standard(letter.written)
-  is_copy = letter.meant != letter.written and reading is :with_repeats
+  is_copy = letter.is_copy() and reading is :with_repeats
   Forms { written, meant: if is_copy { variants.standard(letter.meant) } else { written } }
 }
 

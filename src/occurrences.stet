@@ -19,10 +19,12 @@ data Chain { newest: Int, size: Size }
 
 const empty_chain = Chain { newest: no_block, size: 0 }
 
-// `owners` has each block's character, which shows that no two chains share a block.
+// `owners` has each block's character, which shows that no two chains share a block. `doubles` has
+// the few records that contain a character more than once, oldest first.
 pub type Occurrences {
   chains: Map<Character, Chain>,
   blocks: List<Block>,
+  doubles: Map<Character, List<RecordId>>,
   owners: ProofOnly<List<Character>>,
 }
   claim are_chained(@blocks, @owners)
@@ -70,16 +72,30 @@ spec fn listed_from(blocks: [Block], at: Int, size: Int) -> [RecordId] {
 
 pub fn Occurrences.new() -> Occurrences {
   claim every character: Character { result.listed(character).is_empty() }
+  claim every character: Character { result.doubled(character).is_empty() }
 
-  Occurrences { chains: Map(), blocks: [], owners: proof_only([]) }
+  Occurrences { chains: Map(), blocks: [], doubles: Map(), owners: proof_only([]) }
+}
+
+pub spec fn has_twice(name: [Character], character: Character) -> Bool {
+  name.count(next => next == character) >= 2
 }
 
 // Lists a new record once under each character of its name.
 pub fn Occurrences.add(edit self, id: RecordId, name: Str) {
-  proved require every character: Character { not @listed(character).has(id) }
+  proved require every character: Character {
+    not @listed(character).has(id) and not @doubled(character).has(id)
+  }
+
   claim every character: Character {
     earlier = (old self).listed(character)
     @listed(character) == if characters_of(name).has(character) { [id] + earlier } else { earlier }
+  }
+
+  claim every character: Character {
+    earlier = (old self).doubled(character)
+    @doubled(character)
+      == if has_twice(characters_of(name), character) { earlier + [id] } else { earlier }
   }
 
   spec var done: List<Character> = []
@@ -90,14 +106,25 @@ pub fn Occurrences.add(edit self, id: RecordId, name: Str) {
       @listed(other) == if done.has(other) { [id] + earlier } else { earlier }
     }
 
-    @list_once(id, character)
+    invariant every other: Character {
+      earlier = (old self).doubled(other)
+      @doubled(other) == if has_twice(done, other) { earlier + [id] } else { earlier }
+    }
+
+    if not @list_once(id, character) {
+      edit doubled = @doubles.get_or_insert(character, [])
+      if doubled.last() != id { doubled.push(id) }
+    }
+
     spec done = done + [character]
   }
 }
 
-fn Occurrences.list_once(edit self, id: RecordId, character: Character) {
+// Returns false if the record was listed already.
+fn Occurrences.list_once(edit self, id: RecordId, character: Character) -> Bool {
   spec earlier = (old self).listed(character)
 
+  claim result == (earlier.first() != id)
   claim @listed(character) == if earlier.first() == id { earlier } else { [id] + earlier }
   claim every other: Character {
     other == character or @listed(other) == (old self).listed(other)
@@ -105,7 +132,7 @@ fn Occurrences.list_once(edit self, id: RecordId, character: Character) {
 
   edit chain = @chains.get_or_insert(character, empty_chain)
   is_listed = chain.size > 0 and @blocks[chain.newest].ids[chain.newest_size() - 1] == id
-  if is_listed { return }
+  if is_listed { return false }
 
   if chain.size % block_capacity == 0 {
     @blocks.push(Block { older: chain.newest, ids: [no_record; block_capacity] })
@@ -124,6 +151,7 @@ fn Occurrences.list_once(edit self, id: RecordId, character: Character) {
   }
 
   prove chain.listed(@blocks) == [id] + earlier
+  true
 }
 
 // A chain isn't changed by writes to other characters' blocks, or past its own end.
@@ -148,6 +176,11 @@ pub fn Occurrences.count(self, character: Character) -> Size {
   claim result == @listed(character).size
 
   @chains.get(character)?.size else 0
+}
+
+// Returns the records that contain a character more than once.
+pub fn Occurrences.doubled(self, character: Character) -> [RecordId] {
+  @doubles.get(character) else []
 }
 
 // Appends the records that are listed under a character, newest first.

@@ -31,3 +31,13 @@ test "chains stay whole and apart across the ends of blocks" {
   expect occurrences.numbers("高") == all.filter(number => number % 2 == 0)
   expect occurrences.numbers("髙") == all.filter(number => number % 2 == 1)
 }
+
+test "a record is doubled once under each character that it has more than once" {
+  var occurrences = Occurrences.new()
+  for number, name in ["佐木", "佐佐木", "佐々木", "佐木佐佐", "佐佐\u{e0100}"] {
+    occurrences.add(RecordId(number), name)
+  }
+
+  expect occurrences.doubled(Character.unmarked('佐')) == [1, 3]
+  expect occurrences.doubled(Character.unmarked('木')).is_empty()
+}

@@ -82,6 +82,28 @@ fn run_city() {
   check(index, List.filled_by(form_count, form).join("*"), 0, 0, rare_limit)
 }
 
+// Half of the names have 田, but only a thousand double it, in one of four ways.
+fn run_doubles() {
+  var rng = random.new(2), index = NameIndex.new(seed: 0)
+  starts = ["田々", "田田", "田畑", "田・田"]
+  for number in 0..size {
+    start = starts.get(number % (starts.size * size / rare_count))
+    second = if rng.below(2) == 0 { "田" } else { kanji(rng.below(2000)) }
+    usual = kanji(rng.below(2000)) + second
+    _ = index.add("{start else usual}\u{3000}{kanji(rng.below(2000))}子")
+  }
+
+  _ = index.apply(:approve("田", "畑"))
+  _ = index.apply(:approve("・", "\u{3000}"))
+
+  each_way = rare_count / starts.size
+  check(index, "*々*", each_way, 0, rare_limit)
+  check(index, "田田*", each_way, rare_count - each_way, scan_limit)
+  check(index, "田々*", each_way, rare_count - each_way, rare_limit)
+  check(index, "*畑々*子", 0, rare_count, rare_limit)
+  check(index, "田" + "々".repeat(100_000), 0, 0, scan_limit)
+}
+
 // Trying each length of each run, or each choice of what to skip, would never finish here.
 fn run_long_names() {
   var index = NameIndex.new(seed: 0)
@@ -94,7 +116,17 @@ fn run_long_names() {
   check(index, "田" + "山?".repeat(2000), 0, 1, scan_limit)
 }
 
+// Trying both readings of each 々 would never finish here.
+fn run_long_repeats() {
+  var index = NameIndex.new(seed: 0)
+  _ = index.add("山" + "々".repeat(2000))
+  check(index, "*山*々".repeat(15), 0, 1, rare_limit)
+  check(index, "山々".repeat(1000), 0, 0, scan_limit)
+}
+
 fn main() {
   run_city()
+  run_doubles()
   run_long_names()
+  run_long_repeats()
 }

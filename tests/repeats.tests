@@ -89,3 +89,13 @@ test "a 々 that's linked to a space may be skipped, and is still a copy" {
   expect finds(index, "佐々木") == "0 1v 2v"
   expect finds(index, "佐 木") == "1 0v" and finds(index, "佐佐木") == "2 0v"
 }
+
+test "each way to double a character is found once, whichever form is commonest" {
+  var index = index_of(["寿寿", "寿々", "寿壽", "壽壽", "寿・寿", "寿寿々壽", "寿寿"])
+  commonest = each("寿", "壽")
+  for _ in 0..20 { _ = index.add(commonest) }
+  _ = index.apply(:approve("寿", "壽"))
+  _ = index.apply(:approve("・", " "))
+  expect index.remove(6)
+  expect finds(index, "寿々*") == "1 0v 2v 3v 4v 5v"
+}
