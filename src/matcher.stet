@@ -23,17 +23,20 @@ pub fn Spaces.has(self, form: Standard) -> Bool { form == @narrow or form == @wi
 
 // The standard forms that a letter counts as. A 々 keeps its own beside that of what it repeats, or
 // a lookup would miss names that a search finds, as when 々 is approved as a variant of 〻.
-data Forms { written: Standard, meant: Standard }
+data Forms { written: Standard, meant: Standard, may_skip: Bool }
 
-fn Forms.of(letter: Letter, variants: Equivalences, reading: Reading) -> Forms {
+fn Forms.of(letter: Letter, variants: Equivalences, reading: Reading, spaces: Spaces) -> Forms {
   written = variants.standard(letter.written)
-  is_copy = letter.is_copy() and reading is :with_repeats
-  Forms { written, meant: if is_copy { variants.standard(letter.meant) } else { written } }
+  if not letter.is_copy() or reading is :as_written {
+    return Forms { written, meant: written, may_skip: spaces.has(written) }
+  }
+
+  meant = variants.standard(letter.meant)
+  Forms { written, meant, may_skip: spaces.has(written) or spaces.has(meant) }
 }
 
 fn Forms.has(self, form: Standard) -> Bool { form == @written or form == @meant }
 fn Forms.is_like(self, other: Forms) -> Bool { @has(other.written) or @has(other.meant) }
-fn Forms.may_skip(self, spaces: Spaces) -> Bool { spaces.has(@written) or spaces.has(@meant) }
 
 // What a token asks of a name. A wildcard has no forms, since any character will do.
 data Step { forms: Forms?, is_optional: Bool, repeats: Bool }
@@ -48,8 +51,8 @@ fn step_for(token: Token, variants: Equivalences, reading: Reading, spaces: Spac
     :any_one => Step { forms: none, is_optional: false, repeats: false }
     :any_run => Step { forms: none, is_optional: true, repeats: true }
     :ordinary(letter) => {
-      forms = Forms.of(letter, variants, reading)
-      Step { forms, is_optional: forms.may_skip(spaces), repeats: false }
+      forms = Forms.of(letter, variants, reading, spaces)
+      Step { forms, is_optional: forms.may_skip, repeats: false }
     }
   }
 }
@@ -89,7 +92,7 @@ pub fn Matcher.fits(edit self, name: Str) -> Bool {
   claim every other: Text { @accepts(other) == (old self).accepts(other) }
 
   spec (approved, kept) = (@variants.approved, letters_of(name))
-  read_forms(edit @forms, name, @variants, @reading)
+  read_forms(edit @forms, name, @variants, @reading, @spaces)
 
   // With no steps yet, an ending fits only if all of it can be skipped.
   @fits_from.clear()
@@ -99,7 +102,7 @@ pub fn Matcher.fits(edit self, name: Str) -> Bool {
       @fits_from[done] == fitting.fits(approved, @reading, [], kept[done..])
     }
 
-    @fits_from[at] = form.may_skip(@spaces) and @fits_from[at + 1]
+    @fits_from[at] = form.may_skip and @fits_from[at + 1]
   }
 
   for at, step in reverse @steps {
@@ -107,7 +110,7 @@ pub fn Matcher.fits(edit self, name: Str) -> Bool {
     invariant is_right(@fits_from, @variants, @reading, @tokens[at..], kept)
 
     spec before = @fits_from
-    prepend(edit @fits_from, step, @forms, @spaces)
+    prepend(edit @fits_from, step, @forms)
     proof stays_right(before, @fits_from, @forms, @variants, @reading, @tokens[at..], kept, 0)
     if not @fits_from.has(true) {
       proof fitting.needs_its_ending(approved, @reading, @tokens, kept, at)
@@ -118,8 +121,14 @@ pub fn Matcher.fits(edit self, name: Str) -> Bool {
   @fits_from[0]
 }
 
-fn read_forms(edit forms: List<Forms>, name: Str, variants: Equivalences, reading: Reading) {
-  spec all = letters_of(name).map(letter => Forms.of(letter, variants, reading))
+fn read_forms(
+  edit forms: List<Forms>,
+  name: Str,
+  variants: Equivalences,
+  reading: Reading,
+  spaces: Spaces,
+) {
+  spec all = letters_of(name).map(letter => Forms.of(letter, variants, reading, spaces))
 
   claim forms == all
 
@@ -128,19 +137,19 @@ fn read_forms(edit forms: List<Forms>, name: Str, variants: Equivalences, readin
   for character in characters(name) {
     spec unread = fitting.letters_from(without_spaces(_rest.remaining()), before)
 
-    invariant forms + unread.map(next => Forms.of(next, variants, reading)) == all
+    invariant forms + unread.map(next => Forms.of(next, variants, reading, spaces)) == all
 
     if is_space(character) { continue }
     letter = Letter(character, before)
-    forms.push(Forms.of(letter, variants, reading))
+    forms.push(Forms.of(letter, variants, reading, spaces))
     before = letter.meant
   }
 }
 
 // `fits_from[at]` says whether the steps so far fit `forms[at..]`. This puts one more before them.
-fn prepend(edit fits_from: [Bool], step: Step, forms: [Forms], spaces: Spaces) {
+fn prepend(edit fits_from: [Bool], step: Step, forms: [Forms]) {
   require fits_from.size == forms.size + 1
-  claim every at in 0..=forms.size { follows(old fits_from, fits_from, step, forms, spaces, at) }
+  claim every at in 0..=forms.size { follows(old fits_from, fits_from, step, forms, at) }
 
   var rest_fits_after = fits_from[forms.size]
   fits_from[forms.size] = step.is_optional and rest_fits_after
@@ -150,7 +159,7 @@ fn prepend(edit fits_from: [Bool], step: Step, forms: [Forms], spaces: Spaces) {
     rest_fits_here = fits_from[at]
     by_pairing = step.takes(form) and rest_fits_after
     by_skipping_step = step.is_optional and rest_fits_here
-    by_passing_form = (step.repeats or form.may_skip(spaces)) and fits_from[at + 1]
+    by_passing_form = (step.repeats or form.may_skip) and fits_from[at + 1]
     fits_from[at] = by_pairing or by_skipping_step or by_passing_form
     rest_fits_after = rest_fits_here
   }

@@ -15,14 +15,7 @@ spec fn is_right(
 }
 
 // How one entry follows from its neighbors when a step is put in front.
-spec fn follows(
-  before: [Bool],
-  after: [Bool],
-  step: Step,
-  forms: [Forms],
-  spaces: Spaces,
-  at: Int,
-) -> Bool {
+spec fn follows(before: [Bool], after: [Bool], step: Step, forms: [Forms], at: Int) -> Bool {
   if not (0 <= at <= forms.size and before.size == forms.size + 1 and after.size == before.size) {
     return false
   }
@@ -31,7 +24,7 @@ spec fn follows(
   after[at]
     == ((step.is_optional and before[at])
       or (step.takes(forms[at]) and before[at + 1])
-      or ((step.repeats or forms[at].may_skip(spaces)) and after[at + 1]))
+      or ((step.repeats or forms[at].may_skip) and after[at + 1]))
 }
 
 proof fn stays_right(
@@ -47,10 +40,10 @@ proof fn stays_right(
   spec spaces = Spaces.of(variants)
 
   require tokens.size > 0, 0 <= start <= name.size, after.size == before.size
-  require forms == name.map(letter => Forms.of(letter, variants, reading))
+  require forms == name.map(letter => Forms.of(letter, variants, reading, spaces))
   require is_right(before, variants, reading, tokens[1..], name)
   require every at in 0..=forms.size {
-    follows(before, after, step_for(tokens[0], variants, reading, spaces), forms, spaces, at)
+    follows(before, after, step_for(tokens[0], variants, reading, spaces), forms, at)
   }
 
   decreases name.size - start
