@@ -257,8 +257,19 @@ fn NameIndex.needs(self, tokens: [Token]) -> List<Need> {
       needs_copies and tokens.get(at + 1) == Token.ordinary(Letter(repeat_sign, character))
     if spaces.has(form) or not seen.add((form, is_doubled)) { continue }
     class = @equivalences.class_of(character)
-    need = if is_doubled { @need_for_two(class, signs) } else { Need { any_of: class } }
-    needs.push(need)
+    prove every name: Text {
+      if fitting.fits_name(@approved(), :with_repeats, tokens, name) {
+        characters_of(name).any(used => class.has(used))
+          and (not is_doubled or is_doubled_in(characters_of(name), class, signs))
+      }
+    } by {
+      has_one_form(@approved(), tokens, name, character, class)
+      if is_doubled {
+        has_two_forms(@approved(), tokens, at, name, character, class, signs)
+      }
+    }
+
+    needs.push(if is_doubled { @need_for_two(class, signs) } else { Need { any_of: class } })
   }
 
   needs
@@ -267,6 +278,12 @@ fn NameIndex.needs(self, tokens: [Token]) -> List<Need> {
 // A name that doubles a class has a 々, or has its commonest form twice, or else has another of its
 // forms. So `田々*` needn't try everyone who has one 田.
 fn NameIndex.need_for_two(self, class: [Character], signs: [Character]) -> Need {
+  claim every name: Text {
+    if is_doubled_in(characters_of(name), class, signs) { result.is_met_by(characters_of(name)) }
+  } by {
+    two_forms_are_alike_or_not(characters_of(name), class, result.or_twice)
+  }
+
   commonest: Character? = class.max_by(form => @occurrences.count(form))
   Need { any_of: signs + class.filter(form => form != commonest), or_twice: commonest }
 }

@@ -75,6 +75,41 @@ pub proof fn needs_each_character(
   }
 }
 
+// True if the token is this character, or a 々 that repeats it.
+pub spec fn stands_for(token: Token, character: Character) -> Bool {
+  token is :ordinary(letter)
+    and letter.meant == character
+    and (letter.written == character or is_repeat_sign(letter.written))
+}
+
+// A name with no form of 々 has to spell out every copy.
+pub proof fn needs_each_copy(
+  approved: Pairs,
+  tokens: [Token],
+  name: [Character],
+  before: Character?,
+  needed: Character,
+  sign: Character,
+) {
+  require is_repeat_sign(sign),
+    not is_like_a_space(approved, needed),
+    not is_like_a_space(approved, sign)
+  require every form in name { form != sign and not approved.links(sign, form) }
+  decreases tokens.size + name.size
+  claim if fits(approved, :with_repeats, tokens, letters_from(name, before)) {
+    tokens.count(token => stands_for(token, needed))
+      <= name.count(form => approved.links(needed, form))
+  }
+
+  if tokens.size > 0 {
+    needs_each_copy(approved, tokens[1..], name, before, needed, sign)
+    if name.size > 0 {
+      needs_each_copy(approved, tokens, name[1..], name[0], needed, sign)
+      needs_each_copy(approved, tokens[1..], name[1..], name[0], needed, sign)
+    }
+  }
+}
+
 // Nothing stops fitting when more characters are linked, or when repeats are read.
 pub proof fn more_links_fit_more(
   fewer: Pairs,
