@@ -1,12 +1,13 @@
 // Rules that take more than one call's claims to state.
 
-part src/lemmas/paging
+part src/lemmas/paging, src/lemmas/repeats
 
 import ./itaiji {
   Change, Character, Match, NameIndex, Page, Pairs, Place, RecordId, is_listed_before,
 }
 import ./src/characters { characters_of }
 import ./src/fitting { without_spaces }
+import ./src/letters { Reading }
 import ./src/pairs
 
 // Whatever changes an index has been through, its searches give the same results as any other index
@@ -179,6 +180,54 @@ pub proof fn finds_all_that_a_search_does(index: NameIndex, id: RecordId, query:
       characters_of(query),
       characters_of(name),
       fitting.letters_of(query),
+      fitting.letters_of(name),
+    )
+  }
+}
+
+// Says what an exact match is, with no mention of 々 or of pairs. Neither text has any spaces.
+pub spec fn is_spelled_by(name: [Character], pattern: [Character]) -> Bool {
+  decreases name.size + pattern.size
+
+  first = pattern.first() else return name.is_empty()
+  if fitting.is_asterisk(first) {
+    return is_spelled_by(name, pattern[1..])
+      or (name.size > 0 and is_spelled_by(name[1..], pattern))
+  }
+
+  next = name.first() else return false
+  if fitting.is_backslash(first) {
+    return pattern.get(1) == next and is_spelled_by(name[1..], pattern[2..])
+  }
+
+  (fitting.is_question_mark(first) or first == next) and is_spelled_by(name[1..], pattern[1..])
+}
+
+// Reading 々 as a copy neither makes an exact match nor loses one, whatever pairs are approved.
+pub proof fn exact_matches_go_by_spelling(index: NameIndex, id: RecordId, name: Str, pattern: Str) {
+  require index.name(id) == name
+  claim index.has_match_at(Place { id, is_exact: true }, pattern)
+    == is_spelled_by(without_spaces(characters_of(name)), without_spaces(characters_of(pattern)))
+
+  prove every a: Character {
+    every b: Character { Pairs.empty().links(a, b) == (a == b) }
+  } by {
+    pairs.links_itself(Pairs.empty(), a)
+  }
+
+  fits_as_written_by_spelling(
+    without_spaces(characters_of(name)),
+    without_spaces(characters_of(pattern)),
+    none,
+    none,
+  )
+  if fitting.tokens_of(pattern) is some(tokens) {
+    pairs.more_pairs_link_more(Pairs.empty(), index.approved())
+    fitting.more_links_fit_more(
+      Pairs.empty(),
+      index.approved(),
+      :as_written,
+      tokens,
       fitting.letters_of(name),
     )
   }
