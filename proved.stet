@@ -7,8 +7,9 @@ import ./itaiji {
 }
 import ./src/characters { characters_of }
 import ./src/fitting { without_spaces }
-import ./src/letters { Reading }
+import ./src/letters { Letter, Reading }
 import ./src/pairs
+import ./src/patterns { Token }
 
 // Whatever changes an index has been through, its searches give the same results as any other index
 // with the same pairs and names, such as a freshly built one. A fresh index has no gaps where
@@ -185,6 +186,8 @@ pub proof fn finds_all_that_a_search_does(index: NameIndex, id: RecordId, query:
   }
 }
 
+pub spec fn kept_characters(text: Str) -> [Character] { without_spaces(characters_of(text)) }
+
 // Says what an exact match is, with no mention of 々 or of pairs. Neither text has any spaces.
 pub spec fn is_spelled_by(name: [Character], pattern: [Character]) -> Bool {
   decreases name.size + pattern.size
@@ -207,7 +210,7 @@ pub spec fn is_spelled_by(name: [Character], pattern: [Character]) -> Bool {
 pub proof fn exact_matches_go_by_spelling(index: NameIndex, id: RecordId, name: Str, pattern: Str) {
   require index.name(id) == name
   claim index.has_match_at(Place { id, is_exact: true }, pattern)
-    == is_spelled_by(without_spaces(characters_of(name)), without_spaces(characters_of(pattern)))
+    == is_spelled_by(kept_characters(name), kept_characters(pattern))
 
   prove every a: Character {
     every b: Character { Pairs.empty().links(a, b) == (a == b) }
@@ -215,12 +218,7 @@ pub proof fn exact_matches_go_by_spelling(index: NameIndex, id: RecordId, name: 
     pairs.links_itself(Pairs.empty(), a)
   }
 
-  fits_as_written_by_spelling(
-    without_spaces(characters_of(name)),
-    without_spaces(characters_of(pattern)),
-    none,
-    none,
-  )
+  fits_as_written_by_spelling(kept_characters(name), kept_characters(pattern), none, none)
   if fitting.tokens_of(pattern) is some(tokens) {
     pairs.more_pairs_link_more(Pairs.empty(), index.approved())
     fitting.more_links_fit_more(
@@ -231,6 +229,77 @@ pub proof fn exact_matches_go_by_spelling(index: NameIndex, id: RecordId, name: 
       fitting.letters_of(name),
     )
   }
+}
+
+// True if `short` is `long`, with 々 in place of any of the characters that follow their own
+// double.
+pub spec fn abbreviates(short: [Character], long: [Character]) -> Bool {
+  short.size == long.size and every at in 0..long.size {
+    short[at] == long[at]
+      or (fitting.is_repeat_sign(short[at]) and at > 0 and long[at] == long[at - 1])
+  }
+}
+
+pub spec fn only_ordinary_ones_differ(short: [Character], long: [Character]) -> Bool {
+  every at, next in long {
+    short.get(at) == next
+      or not (fitting.is_backslash(next)
+        or fitting.is_question_mark(next)
+        or fitting.is_asterisk(next))
+  }
+}
+
+// If a pattern fits a name when both write their doubled characters twice, it finds the record
+// whichever of them either writes with 々. In the pattern, those have to be ordinary characters.
+pub proof fn either_spelling_finds_both(
+  index: NameIndex,
+  id: RecordId,
+  name: Str,
+  pattern: Str,
+  long_name: Str,
+  long_pattern: Str,
+) {
+  spec (typed, typed_out) = (kept_characters(pattern), kept_characters(long_pattern))
+
+  require index.name(id) == name, abbreviates(kept_characters(name), kept_characters(long_name))
+  require abbreviates(typed, typed_out), only_ordinary_ones_differ(typed, typed_out)
+  require fitting.tokens_of(long_pattern) is some(tokens)
+    and fitting.fits_name(index.approved(), :as_written, tokens, long_name)
+
+  claim is_looked_up(index, id, pattern)
+
+  short_letters_cover(kept_characters(name), kept_characters(long_name), none)
+  short_tokens_cover(typed, typed_out, none)
+  if fitting.tokens_of(pattern) is some(short) and fitting.tokens_of(long_pattern) is some(long) {
+    covers_fit_too(
+      index.approved(),
+      short,
+      long,
+      fitting.letters_of(name),
+      fitting.letters_of(long_name),
+    )
+  }
+}
+
+// Nothing but a bare 々 repeats, so without one, a pattern fits just the names that it does as
+// written.
+pub proof fn no_other_sign_repeats(index: NameIndex, id: RecordId, name: Str, pattern: Str) {
+  require index.name(id) == name,
+    has_no_repeat_sign(characters_of(name)),
+    has_no_repeat_sign(characters_of(pattern))
+  claim is_looked_up(index, id, pattern)
+    == (fitting.tokens_of(pattern) is some(tokens)
+      and fitting.fits_name(index.approved(), :as_written, tokens, name))
+
+  letters_copy_nothing(kept_characters(name), none)
+  tokens_copy_nothing(kept_characters(pattern), none)
+  if fitting.tokens_of(pattern) is some(tokens) {
+    readings_agree(index.approved(), tokens, fitting.letters_of(name))
+  }
+}
+
+pub spec fn has_no_repeat_sign(text: [Character]) -> Bool {
+  every next in text { not fitting.is_repeat_sign(next) }
 }
 
 // One of a caller's lookups, with the index as it then was.
