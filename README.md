@@ -84,18 +84,36 @@ Spaces (U+0020 and U+3000) are dropped from the pattern and the name. What's lef
 | `?` or `？` | Exactly one character, with its mark if it has one. |
 | `*` or `＊` | Any run of characters, including none. |
 | `\` and a character | That character as an ordinary one, so `\?` finds a question mark. If none follows, the lookup fails with `TrailingBackslash`. Nothing else is refused. |
+| 々 after an ordinary character | Whatever that character fits, or a written 々. See below. |
 | Any other character, including a space, wildcard or backslash with a mark | Itself, or any that approved pairs link to it. |
 
 An ordinary character that pairs link to either space may be skipped or counted, in the pattern or the name. So once ・ is approved as a variant of a space, `アンリー` finds アン・リー.
 
-A match is exact if it would fit with no pairs approved. Exact matches come first and then variants, each in order of id. `limit` is the most matches that you want, from 0 up, and the totals are always for the whole index. For the next page, pass the last match's `place()`, or build a `Place { id, is_exact }` from any id. The index may change between pages.
+A match is exact if it would fit with no pairs approved, and without reading any 々 as a copy. Exact matches come first and then variants, each in order of id. `limit` is the most matches that you want, from 0 up, and the totals are always for the whole index. For the next page, pass the last match's `place()`, or build a `Place { id, is_exact }` from any id. The index may change between pages.
 
 Trying a pattern on a name takes time in their lengths multiplied, at most. It stops when the name runs out, so a very long pattern is only slow on long names, or if it's full of characters that may be skipped.
+
+### The repeat sign 々
+Once spaces are dropped, a lookup reads 々 (U+3005) as another copy of the character before it, mark and all. Each 々 of a run is one more copy, so 佐々々 is 佐佐佐. The copy fits whatever that character fits, so approving 寿 = 壽 lets `寿々子` find 壽壽子. A match that needs this reading is a variant, so that a clerk can see that the spelling differs.
+
+| Pattern | 佐々木 | 佐佐木 |
+|-|-|-|
+| `佐々木` | exact | variant |
+| `佐佐木` or `?佐木` | variant | exact |
+| `*々*`, `?々木` or `佐\々木` | exact | not found |
+
+A 々 that comes first repeats nothing. In a pattern, nor does one that follows a wildcard or is made ordinary by a backslash. A 々 with a mark is an ordinary character, and no other sign, such as 〻 or ゝ, repeats anything.
+
+A 々 that repeats also still counts as a written 々, so pairs that name 々 apply to it. With 々 = 〻 approved, `佐々木` finds 佐〻木, as a search does. If you approved pairs such as 々 = 佐 to stand in for this reading, withdraw them.
+
+Searches, changes and previews never read 々 as a copy, so they tell 佐々木 from 佐佐木.
 
 ## How it works
 Names are stored as written, in one buffer. A flat hash table files each record under the hash of its standardized characters, and a second flat table lists the records that contain each original character. When a change joins or parts two classes of characters, only the records of the less used class move. Such a change also walks the pairs of both classes, so building one class of thousands of forms takes time in the square of their number.
 
-A lookup reads the second table too. It tries only the records that have a form of the pattern's rarest character, or all of them if the pattern has only wildcards and characters that may be skipped. It walks the pairs of each character's class once, to find its forms.
+A lookup reads the second table too. It tries only the records that have a form of the pattern's rarest character, or all of them if the pattern has only wildcards and characters that may be skipped. It walks the pairs of each character's class to find its forms.
+
+That table also lists the records that have a character more than once. So where a 々 repeats a common character, a lookup need only try the records that have a 々, have the character's commonest form twice, or have one of its other forms. That saves less if those other forms are common too.
 
 These times are for a million invented names, on one core. To measure your own, run `stet build test/large.stet -o tmp/large && tmp/large 1000000`, and for lookups `stet build test/large_lookups.stet -o tmp/lookups && tmp/lookups`.
 
@@ -106,12 +124,13 @@ These times are for a million invented names, on one core. To measure your own, 
 | Previewing, approving or withdrawing an average pair | 0.4 to 0.5 ms |
 | Looking up `高*`, `*髙*` or `高田*子`, where 1,000 names have 高 or 髙 and half have 田 | 0.1 to 0.3 ms |
 | The same, if 高 has 500 more forms and all their 124,750 pairs are approved | 1.3 ms |
+| Looking up `田々*`, where half of the names have 田 and 1,000 double it | 0.2 ms |
 | Looking up `*子`, which a third of the names fit | 35 ms |
 | Looking up `*` or `????` | 75 to 95 ms |
 | Trying `田` and 30 of `*山` on one name of 2,001 characters | 0.4 ms |
 
 ## What's proved and what's tested
-Here two names are *equal* if a path of approved pairs links each character of one to the character at the same place in the other. src/pairs.stet defines that, without any hash or table. src/fitting.stet defines when a pattern *fits* a name in the same way, with its own list of the spaces, wildcards and backslash.
+Here two names are *equal* if a path of approved pairs links each character of one to the character at the same place in the other. src/pairs.stet defines that, without any hash or table. src/fitting.stet defines when a pattern *fits* a name in the same way, with its own list of the spaces, wildcards, backslash and 々.
 
 These are proved, for every index, seed and history of changes:
 - A name reads back exactly as it was added. Approving or withdrawing a pair never alters it, and nor does adding or removing another record.
@@ -124,8 +143,10 @@ These are proved, for every index, seed and history of changes:
 - No approved pair has a side that begins with a voicing mark or a variation selector (U+FE00 to U+FE0F, or U+E0100 to U+E01EF).
 - A change moves only records that have a character from one of the two classes that it joins or parts. The count that it reports is the number of names that it reads and hashes, and of records that it files again.
 - A preview is refused just when the change would be, and otherwise reports the same effect. It lists exactly the records that the change would join or set apart, once each and in the right groups.
-- A lookup is refused just if a backslash has no character after it. Otherwise its page has the records that fit and come next after the given place, in order, once each and as many as the limit allows. Each has its original spelling, and is marked as exact just when it would fit with no pairs. The totals count every record that fits and no others, and more are said to follow just when one does.
+- A lookup is refused just if a backslash has no character after it. Otherwise its page has the records that fit and come next after the given place, in order, once each and as many as the limit allows. Each has its original spelling, and is marked as exact just when it would fit as written, with no pairs. The totals count every record that fits and no others, and more are said to follow just when one does.
 - Approving a pair never hides a record from a lookup, and a pattern with no wildcard or backslash finds everyone that a search finds.
+- If a pattern fits a name when both write their doubled characters twice, it still finds the record when either writes any of them with 々. That leaves out a pattern's doubled `\?`, `\*` or `\\`.
+- A lookup's exact matches are just the names that its pattern spells, by a second definition that knows nothing of 々 or of pairs. If neither the pattern nor the name has a bare 々, nothing is read as a copy.
 - Paging to the end shows nobody twice, and misses nobody who fitted at every page, however the index changes between pages.
 - Every call ends, and every position in the two flat tables is in range. `search`, `lookup`, `preview` and `remove` never panic, and `add` and `apply` only would if a count passed 2^56.
 
@@ -134,10 +155,10 @@ The proofs trust Stet's own library, and assume that memory doesn't run out. The
 These are only tested:
 - Where one character of a name ends and the next begins, and that nothing else counts as a mark. The claims use the same rule as the code, except for the two above about kana and marks, which have their own lists. It's proved that splitting loses nothing.
 - That it's the less used class that moves, and the second character's in a tie.
-- That a lookup tries only its rarest character's records, and how its time grows. Both are tested by timing it.
+- That a lookup tries only its rarest character's records, that it tries fewer for a character with a 々 after it, and how its time grows. These are tested by timing it.
 - The order of a preview's overlaps, groups and records.
 - Which reason a refusal gives.
 - That the hash depends on the seed that you pass, and that a program with no seed doesn't compile.
 - What `approved_pairs` lists. That each of its characters can be spelled is checked at run time.
 
-The tests also run the index beside a plain model that compares names one by one, through random histories and every history of four changes among four characters. Lookups run beside a plain version that tries every choice of what to skip. Others cover which records a change really touches, that an approved pair applies whatever comes before it in a name, names whose hashes collide, a register of 200,000 names, lookups among a million, and the time that it takes to approve and withdraw every pair of 500 forms. slow/importer.sh proves and runs each example above as a project of its own. The gate leaves that out, so run it from this folder after changing a claim.
+The tests also run the index beside a plain model that compares names one by one, through random histories and every history of four changes among four characters. Lookups run beside a plain version that tries every choice of what to skip, and of which 々 to spell out. Others cover which records a change really touches, that an approved pair applies whatever comes before it in a name, names whose hashes collide, a register of 200,000 names, lookups among a million, and the time that it takes to approve and withdraw every pair of 500 forms. slow/importer.sh proves and runs each example above as a project of its own. The gate leaves that out, so run it from this folder after changing a claim.
