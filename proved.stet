@@ -114,6 +114,7 @@ pub proof fn any_two_kana_can_be_approved(index: NameIndex, first: Str, second: 
   require is_one_kana(first), is_one_kana(second), first != second
   claim Change.approve(first, second).is_valid(index.approved())
 
+  // Each side is one character, and the two differ because their texts do.
   characters.makes_one_character(first)
   characters.makes_one_character(second)
   characters.characters_tell_texts_apart(first, second)
@@ -220,7 +221,6 @@ pub proof fn exact_matches_go_by_spelling(index: NameIndex, id: RecordId, name: 
 
   fits_as_written_by_spelling(kept_characters(name), kept_characters(pattern), none, none)
   if fitting.tokens_of(pattern) is some(tokens) {
-    pairs.more_pairs_link_more(Pairs.empty(), index.approved())
     fitting.more_links_fit_more(
       Pairs.empty(),
       index.approved(),
