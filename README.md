@@ -125,8 +125,8 @@ These times are for a million invented names, on one core. To measure your own, 
 | Looking up `高*`, `*髙*` or `高田*子`, where 1,000 names have 高 or 髙 and half have 田 | 0.1 to 0.3 ms |
 | The same, if 高 has 500 more forms and all their 124,750 pairs are approved | 1.3 ms |
 | Looking up `田々*`, where half of the names have 田 and 1,000 double it | 0.2 ms |
-| Looking up `*子`, which a third of the names fit | 35 ms |
-| Looking up `*` or `????` | 75 to 95 ms |
+| Looking up `*子`, which a third of the names fit | 40 ms |
+| Looking up `*` or `????` | 90 to 100 ms |
 | Trying `田` and 30 of `*山` on one name of 2,001 characters | 0.4 ms |
 
 ## What's proved and what's tested
