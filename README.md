@@ -130,32 +130,35 @@ These times are for a million invented names, on one core. To measure your own, 
 | Trying `田` and 30 of `*山` on one name of 2,001 characters | 0.4 ms |
 
 ## What's proved and what's tested
-Here two names are *equal* if a path of approved pairs links each character of one to the character at the same place in the other. src/pairs.stet defines that, without any hash or table. src/fitting.stet defines when a pattern *fits* a name in the same way, with its own list of the spaces, wildcards, backslash and 々.
+Here two names are *equal* if a path of approved pairs links each character of one to the character at the same place in the other. src/pairs.stet defines that, without any hash or table. A pattern *fits* a name by the rules under "Looking up part of a name". src/fitting.stet states those separately from the code that does a lookup.
 
 These are proved, for every index, seed and history of changes:
 - A name reads back exactly as it was added. Approving or withdrawing a pair never alters it, and nor does adding or removing another record.
 - Each name that's added gets an id that no other record has had, even if their names are the same. Adding fails only when the ids have run out. `size` is the number of records that have been added and not removed.
 - A search finds every record whose name is equal to the query, once each, and no others. Each has its original spelling, and is marked as exact just when that's the query. Exact spellings come first, and each kind is in the order that it was added.
 - A search for a record's own spelling always finds it. With no pairs approved, a search finds only the very same text.
-- After any changes, searches give the same results as a freshly built index with the same pairs and names, apart from the gaps that removed records leave in the ids.
+- After any changes, searches give the same results as a freshly built index with the same pairs, and the same names in the same order. Only the ids differ, if records were removed.
 - A change is accepted just if it names two different characters, neither begins with a mark and, for a withdrawal, that pair is approved. It then approves or withdraws that pair and no other. A change that's refused leaves the index as it was.
 - Any two different kana can be approved as variants, each with no voicing mark or with one of any of the three kinds.
 - No approved pair has a side that begins with a voicing mark or a variation selector (U+FE00 to U+FE0F, or U+E0100 to U+E01EF).
 - A change moves only records that have a character from one of the two classes that it joins or parts. The count that it reports is the number of names that it reads and hashes, and of records that it files again.
 - A preview is refused just when the change would be, and otherwise reports the same effect. It lists exactly the records that the change would join or set apart, once each and in the right groups.
-- A lookup is refused just if a backslash has no character after it. Otherwise its page has the records that fit and come next after the given place, in order, once each and as many as the limit allows. Each has its original spelling, and is marked as exact just when it would fit as written, with no pairs. The totals count every record that fits and no others, and more are said to follow just when one does.
+- A lookup is refused just if a backslash has no character after it.
+- A page has the records that fit and come next after the given place, up to the limit. They're in order, once each and in their own spelling. The totals count every record that fits and no others, and `has_more` is true just when another match follows.
+- A lookup marks a match as exact just when it would fit with no pairs approved, and with no 々 read as a copy. Its spacing may still differ from the pattern's.
 - Approving a pair never hides a record from a lookup, and a pattern with no wildcard or backslash finds everyone that a search finds.
-- If a pattern fits a name when both write their doubled characters twice, it still finds the record when either writes any of them with 々. That leaves out a pattern's doubled `\?`, `\*` or `\\`.
-- A lookup's exact matches are just the names that its pattern spells, by a second definition that knows nothing of 々 or of pairs. If neither the pattern nor the name has a bare 々, nothing is read as a copy.
-- Paging to the end shows nobody twice, and misses nobody who fitted at every page, however the index changes between pages.
-- Every call ends, and every position in the two flat tables is in range. `search`, `lookup`, `preview` and `remove` never panic, and `add` and `apply` only would if a count passed 2^56.
+- A lookup finds a doubled character whether the pattern or the name writes it twice or with 々, so `佐佐木` and `佐々木` each find both spellings. The pattern has to give the character itself, since `?々木` needs a written 々. One rare case is only tested, and is listed below.
+- Nothing is read as a copy unless the pattern or the name has a 々 with no mark.
+- Paging to the end shows nobody twice, and misses nobody who fitted at every page, whatever is added, removed, approved or withdrawn between pages. That doesn't hold if you build a new index between pages and the ids change, so start again from the first page then.
+- Every call ends, and every position in the two flat tables is in range. `search`, `lookup`, `preview` and `remove` never panic, and `add` and `apply` only would if a count passed 2^56. But passing a negative `limit` panics in your own code, so check one that comes from outside.
 
 The proofs trust Stet's own library, and assume that memory doesn't run out. They say nothing about speed, or about how well the hash spreads names. `stet prove --list-claims` lists the claims. A program that imports the package proves some of them again, which adds 30 to 90 seconds to its first `stet prove`.
 
 These are only tested:
-- Where one character of a name ends and the next begins, and that nothing else counts as a mark. The claims use the same rule as the code, except for the two above about kana and marks, which have their own lists. It's proved that splitting loses nothing.
+- Where one character of a name ends and the next begins, and that nothing else counts as a mark. The proofs split text just as the code does, so they could miss a mistake there. They do show that splitting loses nothing, and the two rules above about kana and marks are proved against separate lists.
+- That a pattern's 々 finds both spellings after a wildcard or backslash that's been made ordinary, as in `\?々`.
 - That it's the less used class that moves, and the second character's in a tie.
-- That a lookup tries only its rarest character's records, that it tries fewer for a character with a 々 after it, and how its time grows. These are tested by timing it.
+- That a lookup tries only its rarest character's records, that it tries fewer for a common character with a 々 after it, and how its time grows. These are tested by timing it. The first doesn't yet hold for a rare character with a 々 after it, as REVIEWS.md shows.
 - The order of a preview's overlaps, groups and records.
 - Which reason a refusal gives.
 - That the hash depends on the seed that you pass, and that a program with no seed doesn't compile.
