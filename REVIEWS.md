@@ -30,3 +30,20 @@ The rules allow each of these, but each could hurt a user. I saw them all.
 3. **Should ids and places survive a new index?** Add 高橋一, 高橋二 and 高橋三, and get a page of two for `高橋*`. Build a new index without 高橋一, as a restart would once that record was removed. The next page is empty and says that no more follow, so 高橋三 is never shown. Id 1, which was 高橋二's, is now 高橋三's.
 4. **Should 々 repeat a character that stands for a space?** With ・ approved as a variant of a space, `佐佐木` finds 佐 々木 but misses 佐・々木, which `佐木` finds instead. `*・々*` finds everyone.
 5. **Should a 々 that repeats still count as a written one?** This is the open question in NOTES.md. With 々 = 佐 approved, `奈佐` finds 奈々.
+
+## 2027-01-08, at 1be9877
+I found no new bug. The code hasn't changed since the review above, so its bug and its questions are still open. I looked where it didn't:
+
+- **Large tables as they change.** I ran a built caller beside a new Python model, on six indexes of 30,000 names with many namesakes. They went through 1,500 previews and changes, 628,200 removals and 90,000 searches, and each was emptied and refilled halfway. Every search, overlap and list of pairs agreed, including its order, and every count of moved records was that of one of the two classes.
+- **Large changes.** Approving and withdrawing 60,000 pairs among a million names took 80 ms. A preview with 490,000 overlaps took 1.1 s, and one with a million namesakes took 0.2 s. Adding about 800,000 different characters with selectors took 0.4 s.
+- **Speed across the tickets.** Adding, searching, previewing and changing take about as long as before either lookup ticket (4dc9cad). `*` and `????` are 10 to 25% slower since the 々 ticket, and took under 0.3 s among a million names, even in half-width kana.
+- **A program that imports it.** One that says `must only panic explicitly` and has a claim of its own is proved, and `stet prove deps` passes there. So does `stet release` on a copy of the package. Using a match after its index has changed doesn't compile, changing a copy of an index leaves the original alone, and a `Place` or a `Change` can be written as JSON.
+- **Several threads.** Eight jobs added, searched and changed pairs through one locked port, and lost none of their 160,000 records. Lookups in parallel gave the same answers as in turn.
+
+### For the owner to decide
+The rules allow each of these, but each could hurt a user. I saw them all.
+
+1. **Should a preview show what lookups will no longer tell apart?** Add 高橋　花子 and 髙橋花子. A preview of approving 高 = 髙 lists no overlap, since searches tell spaces apart. Yet the lookup `高橋花子` finds one of them before it and both afterward. Likewise, with ー = 一 and ・ = U+3000 approved, and the names 山田　太一 and 山田　太, a preview of ー = ・ lists no overlap. But 一 may then be skipped, so `*一*` finds everyone.
+2. **Should a change be refused if its preview is out of date?** Add 斉藤 and 齋藤. One clerk previews 斉 = 斎 and another 齋 = 斎, and each sees no overlap. Both apply theirs, and the two names are joined without either clerk having been shown that. The same happens to one clerk who previews a whole list and then applies it. README.md doesn't tell a caller to preview again.
+3. **Should a lookup for a kanji find it with a selector?** Add 髙 U+E0100 橋, which may look just like 髙橋 on a screen, and approve 高 = 髙. Searches for 高橋 and 髙橋 find nobody, and nor do `髙橋`, `*髙*` and `髙?橋`. The lookup ticket asks for this, but a clerk could conclude that the person isn't registered. No call lists the selectors that are in use, so that they could be approved.
+4. **Is it acceptable that 々 slows a lookup when two forms are common?** README.md names this gap. Among a million names, 100 are 寿々子, a tenth are 寿子, a tenth are 壽子 and the rest are 太郎. With 寿 = 壽 approved, `寿々*` took 0.013 ms before the 々 ticket and takes 7 ms now, for the same answer. With a hundredth of each it takes 0.6 ms. Unlike in the bug above, no other name has a 々.
