@@ -11,6 +11,9 @@ const form_count = 500
 const rare_limit = 15ms
 const scan_limit = 2s
 
+// This is for a lookup that need only try about a hundred names, which takes some 20 µs.
+const hundred_limit = 1ms
+
 fn kanji(number: Int) -> Text { "{Char.of(u32(0x4e00 + number)) else panic("not a kanji")}" }
 fn form(number: Int) -> Text { "{Char.of(u32(0x20000 + number)) else panic("not a kanji")}" }
 
@@ -104,6 +107,21 @@ fn run_doubles() {
   check(index, "田" + "々".repeat(100_000), 0, 0, scan_limit)
 }
 
+// A hundred names have 寿 and none has 凜, while up to half have a 々.
+fn run_common_signs() {
+  for spacing in [100, 10, 2] {
+    var index = NameIndex.new(seed: 0)
+    for number in 0..size {
+      usual = if number % spacing == 0 { "佐々木\u{3000}花子" } else { "山田\u{3000}太郎" }
+      _ = index.add(if number % 10_000 == 1 { "山田\u{3000}寿々子" } else { usual })
+    }
+
+    check(index, "*寿?子", 100, 0, hundred_limit)
+    check(index, "*寿々子", 100, 0, hundred_limit)
+    check(index, "凜々*", 0, 0, hundred_limit)
+  }
+}
+
 // Trying each length of each run, or each choice of what to skip, would never finish here.
 fn run_long_names() {
   var index = NameIndex.new(seed: 0)
@@ -127,6 +145,7 @@ fn run_long_repeats() {
 fn main() {
   run_city()
   run_doubles()
+  run_common_signs()
   run_long_names()
   run_long_repeats()
 }
