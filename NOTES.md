@@ -21,6 +21,7 @@ A *search* is for a whole name, and a *lookup* is by a pattern.
 13. The time to try a pattern on a name grows only as their lengths multiplied.
 14. Whether I type a doubled character twice or with 々, a lookup finds the people who wrote it either way, once each and in their own spelling.
 15. Reading 々 as a copy never changes which of a lookup's matches are exact.
+16. A lookup that needs a rare character is quick, whatever follows that character and however common the other names are. A character is rare if few records have ever held it, in any of its forms.
 
 ## Other rules
 - Pairs chain. Approving 斉 = 斎 and 斎 = 齋 also makes 斉 equal to 齋. So a change can move names that hold a form linked to the pair, and withdrawing a pair changes no search while other pairs still link it.

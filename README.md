@@ -158,7 +158,7 @@ These are only tested:
 - Where one character of a name ends and the next begins, and that nothing else counts as a mark. The proofs split text just as the code does, so they could miss a mistake there. They do show that splitting loses nothing, and the two rules above about kana and marks are proved against separate lists.
 - That a pattern's 々 finds both spellings after a wildcard or backslash that's been made ordinary, as in `\?々`.
 - That it's the less used class that moves, and the second character's in a tie.
-- That a lookup tries only its rarest character's records, that it tries fewer for a common character with a 々 after it, and how its time grows. These are tested by timing it. The first doesn't yet hold for a rare character with a 々 after it, as REVIEWS.md shows.
+- That a lookup tries only its rarest character's records, that it tries fewer for a common character with a 々 after it, and how its time grows. These are tested by timing it.
 - The order of a preview's overlaps, groups and records.
 - Which reason a refusal gives.
 - That the hash depends on the seed that you pass, and that a program with no seed doesn't compile.

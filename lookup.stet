@@ -269,7 +269,9 @@ fn NameIndex.needs(self, tokens: [Token]) -> List<Need> {
       }
     }
 
-    needs.push(if is_doubled { @need_for_two(class, signs) } else { Need { any_of: class } })
+    // Either may be the rarer, since the need for two is met by everyone who has a 々.
+    if is_doubled { needs.push(@need_for_two(class, signs)) }
+    needs.push(Need { any_of: class })
   }
 
   needs

@@ -99,3 +99,23 @@ test "each way to double a character is found once, whichever form is commonest"
   expect index.remove(6)
   expect finds(index, "寿々*") == "1 0v 2v 3v 4v 5v"
 }
+
+test "a rare character before 々 is found each way, as pairs and records change" {
+  var index = index_of([
+    "佐々木\u{3000}花子",
+    "山田\u{3000}寿々子",
+    "山田\u{3000}寿寿子",
+    "山田\u{3000}壽々子",
+    "山田\u{3000}寿壽子",
+    "佐々木\u{3000}寿子",
+  ])
+  expect finds(index, "*寿々子") == "1 2v"
+
+  _ = index.apply(:approve("寿", "壽"))
+  expect finds(index, "*寿々子") == "1 2v 3v 4v"
+  expect index.remove(2)
+  expect finds(index, "*寿々子") == "1 3v 4v"
+
+  _ = index.apply(:withdraw("寿", "壽"))
+  expect finds(index, "*寿々子") == "1"
+}
