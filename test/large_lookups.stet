@@ -122,6 +122,32 @@ fn run_common_signs() {
   }
 }
 
+// A hundred names are 寿々子, while up to half are 寿子 and as many are 壽子.
+fn run_common_forms() {
+  tenths: List<Text> = ["寿子", "太郎", "壽子"] + List.filled(7, "太郎".text())
+  halves: List<Text> = ["寿子", "壽子"]
+  for cycle in [tenths, halves] {
+    var index = NameIndex.new(seed: 0)
+    for number in 0..size {
+      usual = cycle[number % cycle.size]
+      _ = index.add(if number % 10_000 == 1 { "寿々子" } else { usual })
+    }
+
+    _ = index.apply(:approve("寿", "壽"))
+    check(index, "寿々*", 100, 0, hundred_limit)
+    check(index, "壽々*", 0, 100, hundred_limit)
+
+    for name in ["壽々子", "寿壽子", "壽壽子", "壽\u{3000}寿子", "寿子壽"] { _ = index.add(name) }
+    check(index, "寿々*", 100, 4, hundred_limit)
+
+    // While this pair is approved, every 寿子 is a double. That mustn't cost anything afterward.
+    _ = index.apply(:approve("寿", "子"))
+    _ = index.apply(:withdraw("寿", "子"))
+    check(index, "寿々*", 100, 4, hundred_limit)
+    check(index, "*子々*", 0, 0, hundred_limit)
+  }
+}
+
 // Trying each length of each run, or each choice of what to skip, would never finish here.
 fn run_long_names() {
   var index = NameIndex.new(seed: 0)
@@ -146,6 +172,7 @@ fn main() {
   run_city()
   run_doubles()
   run_common_signs()
+  run_common_forms()
   run_long_names()
   run_long_repeats()
 }
