@@ -66,3 +66,18 @@ test "a lookup tries no more records than have held a character that it needs" (
     expect register.tried(pattern) <= register.model.usage(form)
   }
 }
+
+test "a lookup of a double tries no more records than have held a 々 or two forms" (seed: u64) {
+  var rng = random.new(seed), register = Register.new(edit rng)
+  for _ in 0..60 {
+    register.change(edit rng)
+    form = Form(rng.below(spellings.size))
+    if form == sign or register.may_skip(form) or register.may_skip(sign) { continue }
+
+    // A name counts once for each time that it has the character again, in any form.
+    class = register.model.equal_forms(form)
+    doubles = register.model.ever_added.sum(name => max(name.count(used => class.has(used)) - 1, 0))
+    pattern = random_part(edit rng) + spell([form, sign]) + random_part(edit rng)
+    expect register.tried(pattern) <= register.model.usage(sign) + doubles
+  }
+}
