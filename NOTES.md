@@ -22,6 +22,7 @@ A *search* is for a whole name, and a *lookup* is by a pattern.
 14. Whether I type a doubled character twice or with 々, a lookup finds the people who wrote it either way, once each and in their own spelling.
 15. Reading 々 as a copy never changes which of a lookup's matches are exact.
 16. A lookup that needs a rare character is quick, whatever follows that character and however common the other names are. A character is rare if few records have ever held it, in any of its forms.
+17. A lookup of a character with a 々 after it is quick if few records have ever held a 々, or held that character twice, counting all the forms of each. It makes no difference how many have just one form, so long as neither may be skipped.
 
 ## Other rules
 - Pairs chain. Approving 斉 = 斎 and 斎 = 齋 also makes 斉 equal to 齋. So a change can move names that hold a form linked to the pair, and withdrawing a pair changes no search while other pairs still link it.

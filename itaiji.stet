@@ -14,6 +14,7 @@ import ./src/fitting
 import ./src/hash_table { HashTable, Hashed }
 import ./src/letters { Letter, repeat_sign }
 import ./src/matcher { Matcher, Spaces }
+import ./src/mixtures { Mixtures }
 import ./src/names { Names, are_rising }
 import ./src/occurrences { Occurrences, has_twice }
 import ./src/pairs
@@ -42,6 +43,7 @@ pub type NameIndex {
   equivalences: Equivalences,
   table: HashTable,
   occurrences: Occurrences,
+  mixtures: Mixtures,
 }
   // The table has each record under the hash of its name by the current equivalences, and no
   // others.
@@ -84,6 +86,7 @@ pub fn NameIndex.new(seed: u64) -> NameIndex {
     equivalences: Equivalences.new(),
     table: HashTable.new(),
     occurrences: Occurrences.new(),
+    mixtures: Mixtures.new(),
   }
 }
 
@@ -123,10 +126,11 @@ pub fn NameIndex.add(edit self, name: Str) -> RecordId fails Full {
   // The exception is for a count of records, which would have to pass 2^56.
   claim never panics except [counts.one_more]
 
-  hash = @hash(name)
+  digest = standardized.digest(name, @seed, character => @equivalences.standard(character))
   id = @names.add(name)
-  @table.insert(id, hash)
+  @table.insert(id, digest.hash)
   @occurrences.add(id, name)
+  if digest.may_mix { @mixtures.add(id, name, @equivalences) }
   id
 }
 
@@ -228,7 +232,7 @@ pub fn NameIndex.apply(edit self, change: Change) -> Effect fails Refusal {
   claim if succeeds {
     count = if result is :rehashed(moved) { moved } else { 0 }
     Names.get.calls.size == count
-      and standardized.hash.calls.size == count
+      and standardized.digest.calls.size == count
       and HashTable.insert.calls.size == count
   }
 
@@ -248,12 +252,20 @@ pub fn NameIndex.apply(edit self, change: Change) -> Effect fails Refusal {
     }
   }
 
-  @table.move_all(hash_all(affected, @names, @equivalences, @seed))
+  if plan.regrouping is some(regrouping) { @mixtures.unlist(regrouping, @occurrences) }
+  @table.move_all(read_again(affected, @names, @equivalences, @seed, edit @mixtures))
   if plan.regrouping is none { :still_equal } else { :rehashed(affected.size) }
 }
 
-// This takes the index's parts, since it's called while the table is out of date.
-fn hash_all(ids: [RecordId], stored: Names, variants: Equivalences, seed: u64) -> List<Hashed> {
+// Returns each record's new hash, and lists it under the forms that it now mixes. This takes the
+// index's parts, since it's called while the table is out of date.
+fn read_again(
+  ids: [RecordId],
+  stored: Names,
+  variants: Equivalences,
+  seed: u64,
+  edit mixed: Mixtures,
+) -> List<Hashed> {
   claim result.size == ids.size
   claim every at, id in ids {
     result[at].id == id
@@ -261,10 +273,16 @@ fn hash_all(ids: [RecordId], stored: Names, variants: Equivalences, seed: u64) -
       and result[at].hash == standardized.hash_of(variants.forms(name), seed)
   }
 
-  ids.map(id => {
+  var hashed = List<Hashed>()
+  hashed.reserve(ids.size)
+  for id in ids {
     name = stored.get(id) else panic("every affected record has a name")
-    Hashed { id, hash: standardized.hash(name, seed, character => variants.standard(character)) }
-  })
+    digest = standardized.digest(name, seed, character => variants.standard(character))
+    if digest.may_mix { mixed.add(id, name, variants) }
+    hashed.push(Hashed { id, hash: digest.hash })
+  }
+
+  hashed
 }
 
 fn NameIndex.plan(self, change: Change) -> Plan fails Refusal {
@@ -309,18 +327,8 @@ fn NameIndex.containing_any(self, wanted: Set<Character>) -> List<RecordId> {
 
   claim are_rising(result)
 
-  var ids = List<RecordId>()
-  for character in wanted {
-    invariant every id: RecordId {
-      ids.has(id) == any done: Character {
-        wanted.has(done) and not _rest.has(done) and @occurrences.listed(done).has(id)
-      }
-    }
-
-    @occurrences.append_to(edit ids, character)
-  }
-
   // A removed record stays listed under its characters.
+  var ids = @occurrences.under_any(wanted)
   ids.retain(id => @names.has(id))
   in_order(ids)
 }

@@ -211,20 +211,30 @@ fn NameIndex.worth_trying(self, tokens: [Token]) -> List<RecordId> {
   needs = @needs(tokens)
   rarest = needs.min_by(need => @cost(need)) else return @names.ids()
   ids = @containing_any(Set.of(rarest.any_of))
-  form = rarest.or_twice else return ids
-  in_order(ids + @occurrences.doubled(form).filter(id => @names.has(id)))
+  if rarest.or_two_of.is_empty() { ids } else { in_order(ids + @doubling(rarest.or_two_of)) }
 }
 
-// A name meets this if it has any of these characters, or has the other one twice.
-data Need { any_of: List<Character>, or_twice: Character? = none }
+// Returns the records that have two characters of a class, whether they're the same one or not.
+fn NameIndex.doubling(self, class: [Character]) -> List<RecordId> {
+  var ids = @mixtures.listed(@equivalences.standard(class[0]))
+  for form in class { ids.extend(@occurrences.doubled(form)) }
+  ids.retain(id => @names.has(id))
+  ids
+}
+
+// A name meets this if it has any of the first characters, or two of the others. Those are all of
+// one class, if there are any.
+data Need { any_of: List<Character>, or_two_of: List<Character> = [] }
 
 fn NameIndex.cost(self, need: Need) -> i128 {
-  doubles = if need.or_twice is some(form) { @occurrences.doubled(form).size } else { 0 }
-  equivalences.total_cost(need.any_of, form => @occurrences.count(form)) + doubles
+  singles = equivalences.total_cost(need.any_of, form => @occurrences.count(form))
+  first = need.or_two_of.first() else return singles
+  doubles = equivalences.total_cost(need.or_two_of, form => @occurrences.doubled(form).size)
+  singles + doubles + @mixtures.count(@equivalences.standard(first))
 }
 
 spec fn Need.is_met_by(self, name: [Character]) -> Bool {
-  name.any(form => @any_of.has(form)) or (@or_twice is some(form) and has_twice(name, form))
+  name.any(form => @any_of.has(form)) or name.count(form => @or_two_of.has(form)) >= 2
 }
 
 // True if every name that fits meets the need.
@@ -269,23 +279,10 @@ fn NameIndex.needs(self, tokens: [Token]) -> List<Need> {
       }
     }
 
-    // Either may be the rarer, since the need for two is met by everyone who has a 々.
-    if is_doubled { needs.push(@need_for_two(class, signs)) }
+    // `田々*` needn't try everyone who has one 田, and `寿々*` needn't try everyone who has a 々.
+    if is_doubled { needs.push(Need { any_of: signs, or_two_of: class }) }
     needs.push(Need { any_of: class })
   }
 
   needs
-}
-
-// A name that doubles a class has a 々, or has its commonest form twice, or else has another of its
-// forms. So `田々*` needn't try everyone who has one 田.
-fn NameIndex.need_for_two(self, class: [Character], signs: [Character]) -> Need {
-  claim every name: Text {
-    if is_doubled_in(characters_of(name), class, signs) { result.is_met_by(characters_of(name)) }
-  } by {
-    two_forms_are_alike_or_not(characters_of(name), class, result.or_twice)
-  }
-
-  commonest: Character? = class.max_by(form => @occurrences.count(form))
-  Need { any_of: signs + class.filter(form => form != commonest), or_twice: commonest }
 }

@@ -81,3 +81,20 @@ test "a lookup of a double tries no more records than have held a 々 or two for
     expect register.tried(pattern) <= register.model.usage(sign) + doubles
   }
 }
+
+test "a record is listed under just the forms that it mixes, after any changes" (seed: u64) {
+  var rng = random.new(seed), register = Register.new(edit rng)
+  for _ in 0..60 {
+    register.change(edit rng)
+    form = Form(rng.below(spellings.size))
+    character = Character.parse(spellings[form]) else panic("each spelling is one character")
+    listed = register.index.mixtures.listed(register.index.equivalences.standard(character))
+    class = register.model.equal_forms(form)
+    for number, name in register.model.ever_added {
+      (id, mixes) = (RecordId(number), class.count(used => name.has(used)) >= 2)
+
+      // A removed record may be left off, but no record is listed for a pair that's gone.
+      expect listed.has(id) == mixes or (mixes and register.index.name(id) is none)
+    }
+  }
+}

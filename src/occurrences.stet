@@ -183,6 +183,27 @@ pub fn Occurrences.doubled(self, character: Character) -> [RecordId] {
   @doubles.get(character) else []
 }
 
+// Returns the records that are listed under any of these characters, once for each.
+pub fn Occurrences.under_any(self, wanted: Set<Character>) -> List<RecordId> {
+  claim every id: RecordId {
+    result.has(id)
+      == any character: Character { wanted.has(character) and @listed(character).has(id) }
+  }
+
+  var ids = List<RecordId>()
+  for character in wanted {
+    invariant every id: RecordId {
+      ids.has(id) == any done: Character {
+        wanted.has(done) and not _rest.has(done) and @listed(done).has(id)
+      }
+    }
+
+    @append_to(edit ids, character)
+  }
+
+  ids
+}
+
 // Appends the records that are listed under a character, newest first.
 pub fn Occurrences.append_to(self, edit ids: List<RecordId>, character: Character) {
   spec all = old ids + @listed(character)

@@ -21,16 +21,45 @@ fn mix(state: u64, form: Standard) -> u64 {
 pub fn hash(name: Str, seed: u64, standard: fn(Character) -> Standard) -> u32 {
   claim result == hash_of(characters_of(name).map(standard), seed)
 
-  var state = seed
+  digest(name, seed, standard).hash
+}
+
+// `may_mix` is true of every name that has two different characters with one standard form, and of
+// few others. It's worked out beside the hash, since reading each name again would slow the index.
+pub data Digest { hash: u32, may_mix: Bool }
+
+pub fn digest(name: Str, seed: u64, standard: fn(Character) -> Standard) -> Digest {
+  claim result.hash == hash_of(characters_of(name).map(standard), seed)
+
+  var state = seed, sieve = Sieve {}
   for character in characters(name) {
     invariant mixed(_rest.remaining().map(standard), state)
       == mixed(characters_of(name).map(standard), seed)
 
-    state = mix(state, standard(character))
+    form = standard(character)
+    state = mix(state, form)
+    sieve.add(character, form)
   }
 
-  u32(state >> 32)
+  Digest { hash: u32(state >> 32), may_mix: sieve.may_mix() }
 }
+
+// Each mask is a rough set of standard forms. Two different characters can't both have their own
+// code as their form, so a form that's mixed is seen twice, and is `adopted` by one of them.
+data Sieve { seen: u64 = 0, twice: u64 = 0, adopted: u64 = 0 }
+
+// With 64, the form that the first withdrawal makes would share a bit with U+3000, which most names
+// have.
+fn bit_for(form: Standard) -> u64 { u64(1) << (u64(form) % 61) }
+
+fn Sieve.add(edit self, character: Character, form: Standard) {
+  bit = bit_for(form)
+  @twice |= @seen & bit
+  @seen |= bit
+  if form != Standard(character.code) { @adopted |= bit }
+}
+
+fn Sieve.may_mix(self) -> Bool { (@twice & @adopted) != 0 }
 
 pub fn are_equal(first: Str, second: Str, standard: fn(Character) -> Standard) -> Bool {
   spec are_same = characters_of(first).map(standard) == characters_of(second).map(standard)

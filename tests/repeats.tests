@@ -1,5 +1,6 @@
 // Lookups that read 々 as the character that it repeats. The first six tests are the owner's cases.
 
+import itaiji { Change }
 import ./lookups { finds, index_of, summary }
 
 const sasakis: List<Text> = [
@@ -118,4 +119,30 @@ test "a rare character before 々 is found each way, as pairs and records change
 
   _ = index.apply(:withdraw("寿", "壽"))
   expect finds(index, "*寿々子") == "1"
+}
+
+test "two different forms are a double, whether the pairs or the names came first" {
+  names: List<Text> = ["寿壽", "壽夀", "寿・夀", "壽壽", "寿子壽", "壽寿齋斉"]
+  pairs: List<Change> = [
+    :approve("寿", "壽"),
+    :approve("壽", "夀"),
+    :approve("斉", "齋"),
+    :approve("・", " "),
+  ]
+  (early, commonest) = (each(0..=pairs.size), each("寿", "壽", "夀"))
+
+  var index = index_of([])
+  for change in pairs[..early] { _ = index.apply(change) }
+  for name in names { _ = index.add(name) }
+  for _ in 0..20 { _ = index.add("{commonest}斉") }
+  for change in pairs[early..] { _ = index.apply(change) }
+  expect finds(index, "寿々*") == "0v 1v 2v 3v 5v" and finds(index, "*斉々") == "5v"
+
+  _ = index.apply(:withdraw("寿", "壽"))
+  expect finds(index, "寿々*") == "" and finds(index, "壽々*") == "1v 3v"
+  expect finds(index, "*斉々") == "5v"
+
+  _ = index.apply(:approve("寿", "夀"))
+  expect index.remove(1)
+  expect finds(index, "寿々*") == "0v 2v 3v 5v"
 }

@@ -70,9 +70,3 @@ proof fn has_two_forms(
     prove kept.count(form => class.has(form)) >= 2
   }
 }
-
-proof fn two_forms_are_alike_or_not(name: [Character], class: [Character], chosen: Character?) {
-  claim name.any(form => class.has(form) and form != chosen)
-    or name.count(form => class.has(form))
-      <= if chosen is some(only) { name.count(form => form == only) } else { 0 }
-}
