@@ -14,7 +14,7 @@ import ./src/fitting
 import ./src/hash_table { HashTable, Hashed }
 import ./src/letters { Letter, repeat_sign }
 import ./src/matcher { Matcher, Spaces }
-import ./src/mixtures { Mixtures }
+import ./src/mixtures { Mixtures, mixes }
 import ./src/names { Names, are_rising }
 import ./src/occurrences { Occurrences, has_twice }
 import ./src/pairs
@@ -70,6 +70,16 @@ pub type NameIndex {
       match @names.get(id) {
         some(name) => is_doubled == has_twice(characters_of(name), character)
         none => not is_doubled or Int(id) < @names.ids_used()
+      }
+    }
+  }
+  // It's listed under the standard forms that it mixes by the current equivalences, and no others.
+  claim every id: RecordId {
+    every form: Standard {
+      is_mixed = @mixtures.has(form, id)
+      match @names.get(id) {
+        some(name) => is_mixed == mixes(characters_of(name), form, @equivalences)
+        none => not is_mixed or Int(id) < @names.ids_used()
       }
     }
   }
@@ -254,6 +264,18 @@ pub fn NameIndex.apply(edit self, change: Change) -> Effect fails Refusal {
 
   if plan.regrouping is some(regrouping) { @mixtures.unlist(regrouping, @occurrences) }
   @table.move_all(read_again(affected, @names, @equivalences, @seed, edit @mixtures))
+  prove every id: RecordId {
+    every form: Standard {
+      if @names.get(id) is some(name) {
+        @mixtures.has(form, id) == mixes(characters_of(name), form, @equivalences)
+      }
+    }
+  } by {
+    if @names.get(id) is some(stored) {
+      mixtures.mixes_as_before(characters_of(stored), form, old @equivalences, @equivalences, plan)
+    }
+  }
+
   if plan.regrouping is none { :still_equal } else { :rehashed(affected.size) }
 }
 
@@ -273,9 +295,36 @@ fn read_again(
       and result[at].hash == standardized.hash_of(variants.forms(name), seed)
   }
 
+  claim every form: Standard {
+    every id: RecordId {
+      mixed.has(form, id)
+        == ((old mixed).has(form, id)
+          or (ids.has(id)
+            and stored.get(id) is some(name)
+            and mixes(characters_of(name), form, variants)))
+    }
+  }
+
   var hashed = List<Hashed>()
   hashed.reserve(ids.size)
-  for id in ids {
+  for at, id in ids {
+    invariant hashed.size == at
+    invariant every done, record in hashed {
+      record.id == ids[done]
+        and stored.get(record.id) is some(name)
+        and record.hash == standardized.hash_of(variants.forms(name), seed)
+    }
+
+    invariant every form: Standard {
+      every done: RecordId {
+        mixed.has(form, done)
+          == ((old mixed).has(form, done)
+            or (ids[..at].has(done)
+              and stored.get(done) is some(name)
+              and mixes(characters_of(name), form, variants)))
+      }
+    }
+
     name = stored.get(id) else panic("every affected record has a name")
     digest = standardized.digest(name, seed, character => variants.standard(character))
     if digest.may_mix { mixed.add(id, name, variants) }

@@ -216,8 +216,28 @@ fn NameIndex.worth_trying(self, tokens: [Token]) -> List<RecordId> {
 
 // Returns the records that have two characters of a class, whether they're the same one or not.
 fn NameIndex.doubling(self, class: [Character]) -> List<RecordId> {
+  proved require class.size > 0 and is_class_of(@approved(), class, class[0])
+  claim result.all(id => @names.has(id))
+  claim every id: RecordId {
+    if @name(id) is some(name) and characters_of(name).count(form => class.has(form)) >= 2 {
+      result.has(id)
+    }
+  } by {
+    if @name(id) is some(stored) { two_are_alike_or_not(characters_of(stored), class) }
+  }
+
   var ids = @mixtures.listed(@equivalences.standard(class[0]))
-  for form in class { ids.extend(@occurrences.doubled(form)) }
+  spec mixed = ids
+  for at, form in class {
+    invariant every id: RecordId {
+      if mixed.has(id) or class[..at].any(done => @occurrences.doubled(done).has(id)) {
+        ids.has(id)
+      }
+    }
+
+    ids.extend(@occurrences.doubled(form))
+  }
+
   ids.retain(id => @names.has(id))
   ids
 }
@@ -237,6 +257,11 @@ spec fn Need.is_met_by(self, name: [Character]) -> Bool {
   name.any(form => @any_of.has(form)) or name.count(form => @or_two_of.has(form)) >= 2
 }
 
+spec fn Need.has_one_class(self, approved: Pairs) -> Bool {
+  first = @or_two_of.first() else return true
+  is_class_of(approved, @or_two_of, first)
+}
+
 // True if every name that fits meets the need.
 spec fn NameIndex.is_needed(self, need: Need, tokens: [Token]) -> Bool {
   every name: Text {
@@ -249,7 +274,7 @@ spec fn NameIndex.is_needed(self, need: Need, tokens: [Token]) -> Bool {
 // Each class is walked at most once with a 々 after it and once without, however often the pattern
 // has its forms.
 fn NameIndex.needs(self, tokens: [Token]) -> List<Need> {
-  claim every need in result { @is_needed(need, tokens) }
+  claim every need in result { @is_needed(need, tokens) and need.has_one_class(@approved()) }
 
   spaces = Spaces.of(@equivalences)
   needs_copies = tokens.any(token => token is :ordinary(letter) and letter.is_copy())
@@ -257,7 +282,7 @@ fn NameIndex.needs(self, tokens: [Token]) -> List<Need> {
   signs = if needs_copies { @equivalences.class_of(repeat_sign) } else { [] }
   var needs = List<Need>(), seen = Set<(Standard, Bool)>()
   for at, token in tokens {
-    invariant every done in needs { @is_needed(done, tokens) }
+    invariant every done in needs { @is_needed(done, tokens) and done.has_one_class(@approved()) }
 
     :ordinary(letter) = token else continue
     if letter.is_copy() { continue }  // It's part of the need for the character that it repeats.

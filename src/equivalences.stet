@@ -302,6 +302,7 @@ fn Equivalences.is_approved(self, first: Character, second: Character) -> Bool {
 
 // Returns the character, and all that approved pairs link to it.
 pub fn Equivalences.class_of(self, character: Character) -> List<Character> {
+  claim result.first() == character
   claim every other: Character { result.has(other) == @approved.links(character, other) }
 
   @class_without_pair(character, none, @approved)

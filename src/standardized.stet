@@ -28,17 +28,29 @@ pub fn hash(name: Str, seed: u64, standard: fn(Character) -> Standard) -> u32 {
 // few others. It's worked out beside the hash, since reading each name again would slow the index.
 pub data Digest { hash: u32, may_mix: Bool }
 
+pub spec fn mixes_nothing(name: [Character], standard: fn(Character) -> Standard) -> Bool {
+  every first in name {
+    every second in name { first == second or standard(first) != standard(second) }
+  }
+}
+
 pub fn digest(name: Str, seed: u64, standard: fn(Character) -> Standard) -> Digest {
   claim result.hash == hash_of(characters_of(name).map(standard), seed)
+  claim result.may_mix or mixes_nothing(characters_of(name), standard)
 
   var state = seed, sieve = Sieve {}
+  spec var done: List<Character> = []
   for character in characters(name) {
+    invariant characters_of(name) == done + _rest.remaining()
+    invariant every next in done { sieve.has(next, standard(next)) }
+    invariant sieve.may_mix() or mixes_nothing(done, standard)
     invariant mixed(_rest.remaining().map(standard), state)
       == mixed(characters_of(name).map(standard), seed)
 
     form = standard(character)
     state = mix(state, form)
     sieve.add(character, form)
+    spec done = done + [character]
   }
 
   Digest { hash: u32(state >> 32), may_mix: sieve.may_mix() }
@@ -52,7 +64,24 @@ data Sieve { seen: u64 = 0, twice: u64 = 0, adopted: u64 = 0 }
 // have.
 fn bit_for(form: Standard) -> u64 { u64(1) << (u64(form) % 61) }
 
+spec fn Sieve.has(self, character: Character, form: Standard) -> Bool {
+  (@seen & bit_for(form)) != 0
+    and (form == Standard(character.code) or (@adopted & bit_for(form)) != 0)
+}
+
 fn Sieve.add(edit self, character: Character, form: Standard) {
+  claim @has(character, form)
+  claim every other: Character {
+    every its_form: Standard {
+      if (old self).has(other, its_form) { @has(other, its_form) }
+    }
+  }
+
+  claim if (old self).may_mix() { @may_mix() }
+  claim every other: Character {
+    if other != character and (old self).has(other, form) { @may_mix() }
+  }
+
   bit = bit_for(form)
   @twice |= @seen & bit
   @seen |= bit
