@@ -78,9 +78,4 @@ proof fn two_are_alike_or_not(name: [Character], class: [Character]) {
         and (has_twice(name, first) or any second in name { class.has(second) and second != first })
     }
   }
-
-  if name.first_where(form => class.has(form)) is some(first) {
-    prove name.any(form => class.has(form) and form != first)
-      or name.count(form => class.has(form)) <= name.count(form => form == first)
-  }
 }

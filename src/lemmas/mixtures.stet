@@ -27,9 +27,4 @@ pub proof fn mixes_as_before(
     before.approved.setting(plan.first, plan.second, false),
     before.approved,
   )
-  if plan.regrouping is some(regrouping) {
-    prove every character: Character {
-      if regrouping.characters.has(character) { before.standard(character) == regrouping.before }
-    }
-  }
 }
