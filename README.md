@@ -113,20 +113,24 @@ Names are stored as written, in one buffer. A flat hash table files each record 
 
 A lookup reads the second table too. It tries only the records that have a form of the pattern's rarest character, or all of them if the pattern has only wildcards and characters that may be skipped. It walks the pairs of each character's class to find its forms.
 
-That table also lists the records that have a character more than once. So where a 々 repeats a common character, a lookup need only try the records that have a 々, have the character's commonest form twice, or have one of its other forms. That saves less if those other forms are common too.
+The index also lists the records that have a character twice, whether in one form or in two, as 寿壽子 has once 寿 = 壽 is approved. So where a 々 repeats a character, a lookup need only try those records and the ones with a form of 々, if they're fewer. Keeping that list makes a name that has two forms of one character two or three times as slow to add or move.
+
+A lookup is only slow if its pattern is very long, or if nothing that it needs is rare. Removed records still count toward how common a character is. Writing a character twice, as in `田田*`, narrows a lookup no more than writing it once.
 
 These times are for a million invented names, on one core. To measure your own, run `stet build test/large.stet -o tmp/large && tmp/large 1000000`, and for lookups `stet build test/large_lookups.stet -o tmp/lookups && tmp/lookups`.
 
 | Work | Time |
 |-|-|
-| Building the whole index | 310 ms |
-| One search | 0.6 µs |
-| Previewing, approving or withdrawing an average pair | 0.4 to 0.5 ms |
+| Building the whole index | 250 ms |
+| One search | 0.5 µs |
+| Previewing, approving or withdrawing an average pair | 0.3 to 0.5 ms |
 | Looking up `高*`, `*髙*` or `高田*子`, where 1,000 names have 高 or 髙 and half have 田 | 0.1 to 0.3 ms |
-| The same, if 高 has 500 more forms and all their 124,750 pairs are approved | 1.3 ms |
+| The same, if 高 has 500 more forms and all their 124,750 pairs are approved | 1.2 ms |
 | Looking up `田々*`, where half of the names have 田 and 1,000 double it | 0.2 ms |
+| Looking up `*寿々子`, where 100 names have 寿 and up to half have a 々 | 0.02 ms |
+| Looking up `寿々*`, where 100 names double 寿, and up to half have 寿 once and as many have 壽 | 0.01 to 0.06 ms |
 | Looking up `*子`, which a third of the names fit | 40 ms |
-| Looking up `*` or `????` | 90 to 100 ms |
+| Looking up `*` or `????` | 90 to 110 ms |
 | Trying `田` and 30 of `*山` on one name of 2,001 characters | 0.4 ms |
 
 ## What's proved and what's tested
@@ -158,7 +162,8 @@ These are only tested:
 - Where one character of a name ends and the next begins, and that nothing else counts as a mark. The proofs split text just as the code does, so they could miss a mistake there. They do show that splitting loses nothing, and the two rules above about kana and marks are proved against separate lists.
 - That a pattern's 々 finds both spellings after a wildcard or backslash that's been made ordinary, as in `\?々`.
 - That it's the less used class that moves, and the second character's in a tie.
-- That a lookup tries only its rarest character's records, that it tries fewer for a common character with a 々 after it, and how its time grows. These are tested by timing it.
+- That a lookup tries no more records than have held its rarest character, and for a character with a 々 after it, only about as many as have held a 々 or doubled it. These are tested by counting the records that it tries in random indexes, and by timing it.
+- How a lookup's time grows.
 - The order of a preview's overlaps, groups and records.
 - Which reason a refusal gives.
 - That the hash depends on the seed that you pass, and that a program with no seed doesn't compile.
