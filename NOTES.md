@@ -1,8 +1,5 @@
 # Notes
 
-## Open questions
-- Should a 々 that repeats a character still count as a written 々 too? For now it does, in names and in patterns, so reading it as a copy only adds matches. Otherwise rule 11 would break: with 々 = 〻 approved, a search for 佐々木 finds 佐〻木, and with ・ linked to a space, one for `佐 々木` finds 佐・々木. Patterns with wildcards are read in the same way, so that `佐々木*` finds all that `佐々木` does. The cost is that a pair such as 々 = 佐 applies until it's withdrawn, and `奈佐` then finds 奈々.
-
 ## Rules that must always hold
 A *search* is for a whole name, and a *lookup* is by a pattern.
 
@@ -34,6 +31,7 @@ A *search* is for a whole name, and a *lookup* is by a pattern.
 - Any text is a name or a query, including an empty one or one with stray marks. Any text is a pattern too, unless it ends in a backslash that has nothing to make ordinary.
 - A pattern's spaces are dropped before its backslashes are read, so a backslash reaches past spaces to the next character. ＼ (U+FF3C) and ¥ are ordinary.
 - A character after a backslash is ordinary in every way, so it fits its variants, and may be skipped if pairs link it to a space. A wildcard is never skipped for that reason.
+- A 々 that repeats also counts as a written 々, in names and in patterns, so a pair such as 々 = 佐 applies to it. Rule 11 depends on that.
 - What a 々 repeats never depends on the pairs. After a character that may be skipped, it repeats that one, and may be skipped too.
 - A 々 that repeats nothing, or that carries a mark, is an ordinary character, so a 々 after it is a copy of it. `*々々` needs two written 々.
 - A preview leaves out records that merely share a name. It lists them only where the change joins them to, or parts them from, some other record.

@@ -104,7 +104,7 @@ Once spaces are dropped, a lookup reads 々 (U+3005) as another copy of the char
 
 A 々 that comes first repeats nothing. In a pattern, nor does one that follows a wildcard or is made ordinary by a backslash. A 々 with a mark is an ordinary character, and no other sign, such as 〻 or ゝ, repeats anything.
 
-A 々 that repeats also still counts as a written 々, so pairs that name 々 apply to it. With 々 = 〻 approved, `佐々木` finds 佐〻木, as a search does. If you approved pairs such as 々 = 佐 to stand in for this reading, withdraw them.
+A 々 that repeats also still counts as a written 々, in a name or a pattern, so pairs that name 々 apply to it. They never change what it repeats. With 々 = 〻 approved, `佐々木` finds 佐〻木, as a search does. If you approved pairs such as 々 = 佐 to stand in for this reading, withdraw them.
 
 Searches, changes and previews never read 々 as a copy, so they tell 佐々木 from 佐佐木.
 

@@ -146,3 +146,16 @@ test "two different forms are a double, whether the pairs or the names came firs
   expect index.remove(1)
   expect finds(index, "寿々*") == "0v 2v 3v 5v"
 }
+
+test "a 々 that repeats counts as a written one, and no pair changes what it repeats" {
+  var index = index_of(["奈々", "佐〻木", "佐・々木"])
+  _ = index.apply(:approve("々", "〻"))
+  expect finds(index, "佐々木") == "1v"
+
+  _ = index.apply(:approve("・", "\u{3000}"))
+  expect finds(index, "佐々木") == "1v 2v"
+  expect finds(index, "佐佐木") == "" and finds(index, "佐木") == "2v"
+
+  _ = index.apply(:approve("々", "佐"))
+  expect finds(index, "奈佐") == "0v"
+}
