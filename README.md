@@ -31,14 +31,18 @@ demo/main.stet goes on to withdraw the pair. Run it with `stet build demo/main.s
 | Call | What it does |
 |-|-|
 | `NameIndex.new(seed: …)` | Makes an empty index. The seed is required, and any number will do, but pass a random one if the public can choose the names. |
-| `add(name)` | Adds a record and returns its id. Ids count up from 0, so they can index a list of your own. |
+| `add(name)` | Adds a record and returns its id. Ids count up from 0, so they can index a list of your own. Limit the length of a name that comes from the public, since a long one can slow lookups. |
 | `remove(id)` | Removes a record, or returns false if there's none. |
 | `name(id)`, `size()` | Return a record's original spelling, and the number of records. |
 | `search(query)` | Finds whole names: exact spellings and then variants, each in the order that they were added. The matches borrow from the index, so keep just their ids if you're going to change it. |
-| `lookup(pattern, limit, after: …)` | Finds names by a pattern, and returns one page of matches, which borrow from the index too. See below. |
+| `lookup(pattern, limit, after: …)` | Finds names by a pattern, and returns one page of matches, which borrow from the index too. See below, and limit the length of a pattern that comes from the public. |
 | `apply(change)` | Makes an `:approve(a, b)` or a `:withdraw(a, b)`. It returns `:rehashed(count)`, or `:still_equal` if the two characters are equal both before and after. |
-| `preview(change)` | Says what `apply` would return, and lists the groups of records that would be joined or set apart. |
+| `preview(change)` | Says what `apply` would return, and lists the groups of records that whole-name searches would join or set apart. See the warnings below. |
 | `approved_pairs()` | Lists the pairs that are approved. |
+
+**A preview holds only for the index as it then is.** With 斉藤 and 齋藤 in the index, neither 斉 = 斎 nor 齋 = 斎 shows an overlap, yet approving both joins them. So preview each change just before you apply it, with nothing changed in between.
+
+**A preview speaks only of whole-name searches, and not of lookups.** With 高橋　花子 and 髙橋花子 in the index, 高 = 髙 shows no overlap, yet a lookup for `高橋花子` then finds both. Nor does a preview warn you when a pair links a character to a space, directly or through other pairs, though every lookup may then skip that character.
 
 Pairs chain, so approving 斉 = 斎 and 斎 = 齋 makes all three equal. A kanji with a variation selector counts as one character, and so does a kana with a voicing mark, whether that's combining (U+3099), spacing (タ゛) or half-width (ﾀﾞ). Nothing is normalized, so no two characters are equal until that's approved.
 
@@ -92,6 +96,17 @@ An ordinary character that pairs link to either space may be skipped or counted,
 A match is exact if it would fit with no pairs approved, and without reading any 々 as a copy. Exact matches come first and then variants, each in order of id. `limit` is the most matches that you want, from 0 up, and the totals are always for the whole index. For the next page, pass the last match's `place()`, or build a `Place { id, is_exact }` from any id. The index may change between pages.
 
 Trying a pattern on a name takes time in their lengths multiplied, at most. It stops when the name runs out, so a very long pattern is only slow on long names, or if it's full of characters that may be skipped.
+
+**If you take patterns or names from the public, limit the length of both.** The package sets no limit, and one long pattern can tie up the index. Choose your limits by these times, which are on one core.
+
+| Names | Pattern | Time |
+|-|-|-|
+| A million of 4 characters, with ・ approved as a variant of a space | 30 of ・ | 0.3 s |
+| The same | 100 of ・ | 0.8 s |
+| The same | 10,000 of ・ | 85 s |
+| A million of 30 characters, with that pair | 30 of ・ | 1.6 s |
+| One of 1,000 山, with no pairs | `*`, 1,000 of 山 and `*` | 2.4 ms |
+| One of 100,000 山, with no pairs | `*`, 100,000 of 山 and `*` | 25 s |
 
 ### The repeat sign 々
 Once spaces are dropped, a lookup reads 々 (U+3005) as another copy of the character before it, mark and all. Each 々 of a run is one more copy, so 佐々々 is 佐佐佐. The copy fits whatever that character fits, so approving 寿 = 壽 lets `寿々子` find 壽壽子. A match that needs this reading is a variant, so that a clerk can see that the spelling differs.

@@ -192,3 +192,11 @@ test "a removed record leaves its namesake alone, and no change brings it back" 
   expect index.apply(:approve("高", "髙")) == :rehashed(1)
   expect index.found_ids("髙橋") == [1, 2] and index.add("髙橋") == 5
 }
+
+test "a preview holds only for the index as it then is" {
+  var index = index_of(["斉藤", "齋藤"])
+  expect index.previewed(:approve("斉", "斎")) == [] and index.previewed(:approve("齋", "斎")) == []
+
+  _ = index.apply(:approve("斉", "斎"))
+  expect index.previewed(:approve("齋", "斎")) == ["0 | 1"]
+}

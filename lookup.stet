@@ -95,6 +95,9 @@ pub spec fn NameIndex.leaves_out(
 // stands for one character and `*` for any run, and a backslash makes the next one ordinary. A 々
 // also stands for the character that it repeats. A match is exact if it would fit without that, and
 // with no pairs approved. Those come first, and each kind is in order of id.
+//
+// Each name that's tried can take time in its length times the pattern's, so limit both if they
+// come from the public.
 pub fn NameIndex.lookup(self, pattern: Str, limit: Limit, after: Place? = none) -> Page
     fails TrailingBackslash {
   from self

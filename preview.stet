@@ -54,7 +54,8 @@ pub spec fn share_no_record(overlaps: [Overlap]) -> Bool {
 }
 
 // Lists the names that an approval would make indistinguishable in searches, or that a withdrawal
-// would set apart. It refuses the same changes as `apply`.
+// would set apart. It refuses the same changes as `apply`. It says nothing of lookups, and only
+// holds until the index changes, so call it just before `apply`.
 pub fn NameIndex.preview(self, change: Change) -> Preview fails Refusal {
   spec is_approval = change is :approve(_, _)
   spec with_pair = if is_approval { change.applied_to(@approved()) } else { @approved() }

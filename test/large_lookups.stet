@@ -74,6 +74,7 @@ fn run_city() {
   check(index, "*".repeat(100_000), size, 0, scan_limit)
   check(index, "?".repeat(100_000), 0, 0, scan_limit)
   check(index, "*?".repeat(50_000), 0, 0, scan_limit)
+  check(index, "・".repeat(30), 0, 0, scan_limit)
 
   // A rare character is still quick if every pair of its many forms is approved.
   for high in 0..form_count {

@@ -1,6 +1,6 @@
 // The owner's cases for looking up a name by a pattern.
 
-import itaiji { Match, NameIndex, Page, Place, TrailingBackslash }
+import itaiji { Change, Match, NameIndex, Page, Place, TrailingBackslash }
 
 const takahashis: List<Text> = [
   "髙橋\u{3000}花子",
@@ -134,4 +134,24 @@ test "many runs in a pattern don't make a long name slow" {
   index = index_of(["田" + "山".repeat(2000)])
   expect finds(index, "*山".repeat(30) + "*田*") == ""
   expect finds(index, "田" + "*山".repeat(30)) == "0"
+}
+
+test "a preview speaks of whole-name searches, and not of names that lookups will join" {
+  var index = index_of(["高橋\u{3000}花子", "髙橋花子"])
+  expect finds(index, "高橋花子") == "0" and index.preview(:approve("高", "髙")).overlaps.is_empty()
+
+  _ = index.apply(:approve("高", "髙"))
+  expect finds(index, "高橋花子") == "0 1v"
+  expect index.search("高橋花子") == [Match { id: 1, name: "髙橋花子", is_exact: false }]
+}
+
+test "a preview gives no warning when a pair links a character to a space" {
+  var index = index_of(["山田\u{3000}太一", "山田\u{3000}太"])
+  _ = index.apply(:approve("ー", "一"))
+  _ = index.apply(:approve("・", "\u{3000}"))
+  change = Change.approve("ー", each("・", " "))
+  expect finds(index, "*一*") == "0" and index.preview(change).overlaps.is_empty()
+
+  _ = index.apply(change)
+  expect finds(index, "*一*") == "0 1v"
 }
