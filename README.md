@@ -130,7 +130,7 @@ A lookup reads the second table too. It tries only the records that have a form 
 
 The index also lists the records that have a character twice, whether in one form or in two, as 寿壽子 has once 寿 = 壽 is approved. So where a 々 repeats a character, a lookup need only try those records and the ones with a form of 々, if they're fewer. Keeping that list makes a name that has two forms of one character two or three times as slow to add or move.
 
-A lookup is only slow if its pattern is very long, or if nothing that it needs is rare. Removed records still count toward how common a character is. Writing a character twice, as in `田田*`, narrows a lookup no more than writing it once.
+A lookup is only slow if nothing that it needs is rare, or if its pattern or the names that it tries are very long. Removed records still count toward how common a character is. Writing a character twice, as in `田田*`, narrows a lookup no more than writing it once.
 
 These times are for a million invented names, on one core. To measure your own, run `stet build test/large.stet -o tmp/large && tmp/large 1000000`, and for lookups `stet build test/large_lookups.stet -o tmp/lookups && tmp/lookups`.
 
@@ -177,7 +177,7 @@ These are only tested:
 - Where one character of a name ends and the next begins, and that nothing else counts as a mark. The proofs split text just as the code does, so they could miss a mistake there. They do show that splitting loses nothing, and the two rules above about kana and marks are proved against separate lists.
 - That a pattern's 々 finds both spellings after a wildcard or backslash that's been made ordinary, as in `\?々`.
 - That it's the less used class that moves, and the second character's in a tie.
-- That a lookup tries no more records than have held its rarest character, and for a character with a 々 after it, only about as many as have held a 々 or doubled it. These are tested by counting the records that it tries in random indexes, and by timing it.
+- That a lookup tries no more records than have held each form of its rarest character put together, and for a character with a 々 after it, only about as many as have held a 々 or doubled it. These are tested by counting the records that it tries in random indexes, and by timing it.
 - How a lookup's time grows.
 - The order of a preview's overlaps, groups and records.
 - Which reason a refusal gives.
