@@ -1,8 +1,4 @@
-fn index_of(spellings: [Str]) -> NameIndex {
-  var index = NameIndex.new(seed: 0)
-  for name in spellings { _ = index.add(name) }
-  index
-}
+import ./tests/helpers { index_of, previewed, searched }
 
 test "every name comes back as it was written" (spellings: List<Text>) {
   var index = NameIndex.new(seed: 0)
@@ -16,17 +12,15 @@ test "two people with one name have a record each" {
   expect index.size() == 2 and index.name(0) == "高橋一" and index.name(1) == "高橋一"
 }
 
-fn NameIndex.found_ids(self, query: Str) -> List<RecordId> { @search(query).map(found => found.id) }
-
 test "a search finds whole names, in the order that they were added" {
   index = index_of(["高橋一", "高橋", "高橋一郎", "", "高橋一"])
   expect index.search("高橋") == [Match { id: 1, name: "高橋", is_exact: true }]
-  expect index.found_ids("高橋一") == [0, 4] and index.found_ids("") == [3]
-  expect index.found_ids("高") == []
+  expect searched(index, "高橋一") == "0 4" and searched(index, "") == "3"
+  expect searched(index, "高") == ""
 }
 
 test "nothing is equal without approval" {
-  spellings = [
+  spellings: List<Text> = [
     "神",
     "\u{fa19}",
     "神\u{fe00}",
@@ -40,7 +34,7 @@ test "nothing is equal without approval" {
     "Ａ",
   ]
   index = index_of(spellings)
-  for number, name in spellings { expect index.found_ids(name) == [RecordId(number)] }
+  for number, name in spellings { expect searched(index, name) == "{number}" }
 }
 
 // Returns two names that start with the prefix and have the same hash.
@@ -55,7 +49,7 @@ fn colliding_names(index: NameIndex, prefix: Str) -> (Text, Text) {
 test "a search tells apart names whose hashes collide" {
   (first, second) = colliding_names(NameIndex.new(seed: 0), "高")
   index = index_of([first, second])
-  expect index.found_ids(first) == [0] and index.found_ids(second) == [1]
+  expect searched(index, first) == "0" and searched(index, second) == "1"
 }
 
 test "names that were chosen to collide under one seed don't under another" {
@@ -69,7 +63,7 @@ test "names that were chosen to collide under one seed don't under another" {
 test "exact spellings come before variants that were added earlier" {
   var index = index_of(["髙橋", "高橋", "髙橋", "高橋"])
   _ = index.apply(:approve("高", "髙"))
-  expect index.found_ids("高橋") == [1, 3, 0, 2] and index.found_ids("髙橋") == [0, 2, 1, 3]
+  expect searched(index, "高橋") == "1 3 0v 2v" and searched(index, "髙橋") == "0 2 1v 3v"
   expect index.search("高橋")[2] == Match { id: 0, name: "髙橋", is_exact: false }
 }
 
@@ -77,9 +71,9 @@ test "variants can differ in how many bytes and code points they take" {
   (usual, variant) = each(("吉", "𠮷"), ("葛", "葛\u{e0100}"), ("ガ", "ｶﾞ"), ("A", "Ａ"))
   var index = index_of(["{variant}田"])
   _ = index.apply(:approve(usual, variant))
-  expect index.found_ids("{usual}田") == [0]
+  expect searched(index, "{usual}田") == "0v"
   _ = index.apply(:withdraw(usual, variant))
-  expect index.found_ids("{usual}田") == []
+  expect searched(index, "{usual}田") == ""
 }
 
 test "a change moves only the names with the rarer form, once each" {
@@ -126,42 +120,35 @@ test "in a tie the second character's names move, and a removed record counts to
   expect index.apply(:withdraw(first, second)) == :rehashed(moved)
 }
 
-// Writes each overlap as its record numbers, with a bar between its groups.
-fn NameIndex.previewed(self, change: Change) -> List<Text> {
-  @preview(change).overlaps.map(overlap => {
-    overlap.groups.map(group => group.map(record => "{record.id}").join(" ")).join(" | ")
-  })
-}
-
 test "a preview shows the names that would join, and not those that are equal already" {
   var index = index_of(["高橋", "髙田", "髙橋", "髙田", "高橋", "高木"])
-  expect index.previewed(:approve("高", "髙")) == ["0 4 | 2"]
-  expect index.found_ids("高橋") == [0, 4] and index.approved_pairs() == []
+  expect previewed(index, :approve("高", "髙")) == ["0 4 | 2"]
+  expect searched(index, "高橋") == "0 4" and index.approved_pairs() == []
 
   _ = index.apply(:approve("高", "髙"))
-  expect index.previewed(:approve("高", "髙")) == []
-  expect index.previewed(:withdraw("高", "髙")) == ["0 4 | 2"]
+  expect previewed(index, :approve("高", "髙")) == []
+  expect previewed(index, :withdraw("高", "髙")) == ["0 4 | 2"]
 }
 
 test "a preview follows chains to names that have neither character of the pair" {
   var index = index_of(["齊藤", "齋藤"])
   _ = index.apply(:approve("斉", "齊"))
   _ = index.apply(:approve("斎", "齋"))
-  expect index.previewed(:approve("斉", "斎")) == ["0 | 1"]
+  expect previewed(index, :approve("斉", "斎")) == ["0 | 1"]
 }
 
 test "a preview finds two names that would both move" {
-  expect index_of(["高橋髙志", "髙橋高志"]).previewed(:approve("高", "髙")) == ["0 | 1"]
+  expect previewed(index_of(["高橋髙志", "髙橋高志"]), :approve("高", "髙")) == ["0 | 1"]
 }
 
 test "a preview isn't misled by names whose hashes would collide" {
   (first, second) = colliding_names(NameIndex.new(seed: 0), "高")
   var index = index_of([first, second.replace("高", "髙"), "高田"])
-  expect index.previewed(:approve("高", "髙")) == []
+  expect previewed(index, :approve("高", "髙")) == []
 
   _ = index.apply(:approve("高", "髙"))
   expect index.hash(index.filed_name(0)) == index.hash(index.filed_name(1))
-  expect index.previewed(:withdraw("高", "髙")) == []
+  expect previewed(index, :withdraw("高", "髙")) == []
 }
 
 test "a preview lists an overlap once, even if another name would move to its old hash" {
@@ -170,7 +157,7 @@ test "a preview lists an overlap once, even if another name would move to its ol
 
   // These three came from a search of billions of names, so a new hash function needs new ones.
   expect index.hash(first) == index.hash(second) and index.hash(first) == index.hash("高下毫亷")
-  expect index.previewed(:approve("高", "髙")) == ["0 | 1"]
+  expect previewed(index, :approve("高", "髙")) == ["0 | 1"]
 }
 
 test "a preview refuses what a change would, and says why" {
@@ -188,15 +175,16 @@ test "a preview refuses what a change would, and says why" {
 test "a removed record leaves its namesake alone, and no change brings it back" {
   var index = index_of(["髙橋", "髙橋", "高橋", "高田", "高木"])
   expect index.remove(0) and not index.remove(0) and not index.remove(0xffff_ffff)
-  expect index.previewed(:approve("高", "髙")) == ["1 | 2"]
+  expect previewed(index, :approve("高", "髙")) == ["1 | 2"]
   expect index.apply(:approve("高", "髙")) == :rehashed(1)
-  expect index.found_ids("髙橋") == [1, 2] and index.add("髙橋") == 5
+  expect searched(index, "髙橋") == "1 2v" and index.add("髙橋") == 5
 }
 
 test "a preview holds only for the index as it then is" {
   var index = index_of(["斉藤", "齋藤"])
-  expect index.previewed(:approve("斉", "斎")) == [] and index.previewed(:approve("齋", "斎")) == []
+  expect previewed(index, :approve("斉", "斎")) == []
+    and previewed(index, :approve("齋", "斎")) == []
 
   _ = index.apply(:approve("斉", "斎"))
-  expect index.previewed(:approve("齋", "斎")) == ["0 | 1"]
+  expect previewed(index, :approve("齋", "斎")) == ["0 | 1"]
 }

@@ -1,6 +1,7 @@
 // The owner's cases for looking up a name by a pattern.
 
-import itaiji { Change, Match, NameIndex, Page, Place, TrailingBackslash }
+import itaiji { Change, Match, Place, TrailingBackslash }
+import ./helpers { ids_of, index_of, looked_up, previewed, searched, summary }
 
 const takahashis: List<Text> = [
   "髙橋\u{3000}花子",
@@ -11,38 +12,21 @@ const takahashis: List<Text> = [
   "髙橋\u{3000}一",
 ]
 
-pub fn index_of(names: [Text]) -> NameIndex {
-  var index = NameIndex.new(seed: 0)
-  for name in names { _ = index.add(name) }
-  index
-}
-
-// Lists a page's ids, with a v after each variant.
-fn ids_on(page: Page) -> Text {
-  page.matches.map(found => "{found.id}{if found.is_exact { "" } else { "v" }}").join(" ")
-}
-
-pub fn summary(page: Page) -> Text {
-  more = if page.has_more { ", more" } else { "" }
-  "[{ids_on(page)}] of {page.exact_total} and {page.variant_total}{more}"
-}
-
-pub fn finds(index: NameIndex, pattern: Str) -> Text { ids_on(index.lookup(pattern, limit: 100)) }
-
 test "a name is found by part of it, however it's spaced" {
   var index = index_of(takahashis)
-  expect finds(index, "高橋花子") == "1 2" and finds(index, " 高橋\u{3000}\u{3000}花子") == "1 2"
-  expect finds(index, "高橋") == "" and finds(index, "高橋*") == "1 2 3"
+  expect looked_up(index, "高橋花子") == "1 2"
+    and looked_up(index, " 高橋\u{3000}\u{3000}花子") == "1 2"
+  expect looked_up(index, "高橋") == "" and looked_up(index, "高橋*") == "1 2 3"
 
   _ = index.apply(:approve("高", "髙"))
   expect summary(index.lookup("高橋＊", limit: 100)) == "[1 2 3 0v 5v] of 3 and 2"
-  expect finds(index, "*髙*") == "0 5 1v 2v 3v 4v"
-  expect finds(index, "？橋花子") == "0 1 2"
-  expect finds(index, "???") == "4 5" and finds(index, "*花") == "4"
-  expect index.search("高橋花子").map(found => found.id) == [2]
+  expect looked_up(index, "*髙*") == "0 5 1v 2v 3v 4v"
+  expect looked_up(index, "？橋花子") == "0 1 2"
+  expect looked_up(index, "???") == "4 5" and looked_up(index, "*花") == "4"
+  expect searched(index, "高橋花子") == "2"
 
   _ = index.apply(:withdraw("高", "髙"))
-  expect finds(index, "高橋*") == "1 2 3"
+  expect looked_up(index, "高橋*") == "1 2 3"
 }
 
 test "a match has its original spelling, spaces and all" {
@@ -54,38 +38,42 @@ test "a match has its original spelling, spaces and all" {
 
 test "nothing fits part of a character" {
   var index = index_of(["葛西", "葛\u{e0100}西", "ﾔﾏﾀﾞ", "ﾔﾏﾀ"])
-  expect finds(index, "葛*") == "0" and finds(index, "?西") == "0 1" and finds(index, "??西") == ""
-  expect finds(index, "*ﾀ*") == "3" and finds(index, "ﾔﾏ?") == "2 3" and finds(index, "*ﾞ") == ""
+  expect looked_up(index, "葛*") == "0"
+    and looked_up(index, "?西") == "0 1"
+    and looked_up(index, "??西") == ""
+  expect looked_up(index, "*ﾀ*") == "3"
+    and looked_up(index, "ﾔﾏ?") == "2 3"
+    and looked_up(index, "*ﾞ") == ""
 
   _ = index.apply(:approve("葛", "葛\u{e0100}"))
-  expect finds(index, "葛*") == "0 1v"
+  expect looked_up(index, "葛*") == "0 1v"
 }
 
 test "a backslash finds a wildcard or a backslash in a name" {
   var index = index_of(["?田", "吉田", "？田", "*", `\`])
-  expect finds(index, "?田") == "0 1 2"
-  expect finds(index, `*\?*`) == "0" and finds(index, `\吉田`) == "1"
-  expect finds(index, `\*`) == "3" and finds(index, `\\`) == "4"
+  expect looked_up(index, "?田") == "0 1 2"
+  expect looked_up(index, `*\?*`) == "0" and looked_up(index, `\吉田`) == "1"
+  expect looked_up(index, `\*`) == "3" and looked_up(index, `\\`) == "4"
   expect index.lookup(each(`吉\`, `吉\ `), limit: each(0, 100)) fails TrailingBackslash {}
 
   _ = index.apply(:approve("?", "〓"))
-  expect finds(index, "〓田") == "0v"
-  expect index.search("?田").map(found => found.id) == [0]
+  expect looked_up(index, "〓田") == "0v"
+  expect searched(index, "?田") == "0"
 }
 
 test "a variant of a space may be skipped, or may count as a character" {
   var index = index_of(["アン・リー", "アン\u{3000}リー", "アンリー"])
-  expect finds(index, "アンリー") == "1 2" and finds(index, "アン?リー") == "0"
+  expect looked_up(index, "アンリー") == "1 2" and looked_up(index, "アン?リー") == "0"
 
   _ = index.apply(:approve("・", "\u{3000}"))
   _ = index.apply(:approve("＝", "・"))
-  expect finds(index, "アンリー") == "1 2 0v"
-  expect finds(index, "アン・リー") == "0 1v 2v"
-  expect finds(index, "アン＝リー") == "0v 1v 2v"
-  expect finds(index, "アン?リー") == "0" and finds(index, "????") == "1 2 0v"
+  expect looked_up(index, "アンリー") == "1 2 0v"
+  expect looked_up(index, "アン・リー") == "0 1v 2v"
+  expect looked_up(index, "アン＝リー") == "0v 1v 2v"
+  expect looked_up(index, "アン?リー") == "0" and looked_up(index, "????") == "1 2 0v"
 
   _ = index.apply(:withdraw("・", "\u{3000}"))
-  expect finds(index, "アン＝リー") == "0v"
+  expect looked_up(index, "アン＝リー") == "0v"
 }
 
 test "each page goes on from a place, and has the totals of the whole index" {
@@ -110,7 +98,7 @@ test "each page goes on from a place, and has the totals of the whole index" {
 test "each page shows the index as it then is" {
   var index = index_of(takahashis)
   _ = index.apply(:approve("高", "髙"))
-  expect ids_on(index.lookup("高橋*", limit: 2)) == "1 2"
+  expect ids_of(index.lookup("高橋*", limit: 2).matches) == "1 2"
 
   expect index.remove(2) and index.add("高橋\u{3000}学") == 6
   expect summary(index.lookup("高橋*", 2, Place { id: 2, is_exact: true }))
@@ -125,23 +113,23 @@ test "each page shows the index as it then is" {
 
 test "an empty pattern fits a name that has nothing but spaces" {
   index = index_of(["", "\u{3000} ", "林", " \u{3099}"])
-  expect finds(index, "") == "0 1" and finds(index, "\u{3000}") == "0 1"
-  expect finds(index, "?") == "2 3" and finds(index, "**") == "0 1 2 3"
-  expect finds(index, "林*林") == ""
+  expect looked_up(index, "") == "0 1" and looked_up(index, "\u{3000}") == "0 1"
+  expect looked_up(index, "?") == "2 3" and looked_up(index, "**") == "0 1 2 3"
+  expect looked_up(index, "林*林") == ""
 }
 
 test "many runs in a pattern don't make a long name slow" {
   index = index_of(["田" + "山".repeat(2000)])
-  expect finds(index, "*山".repeat(30) + "*田*") == ""
-  expect finds(index, "田" + "*山".repeat(30)) == "0"
+  expect looked_up(index, "*山".repeat(30) + "*田*") == ""
+  expect looked_up(index, "田" + "*山".repeat(30)) == "0"
 }
 
 test "a preview speaks of whole-name searches, and not of names that lookups will join" {
   var index = index_of(["高橋\u{3000}花子", "髙橋花子"])
-  expect finds(index, "高橋花子") == "0" and index.preview(:approve("高", "髙")).overlaps.is_empty()
+  expect looked_up(index, "高橋花子") == "0" and previewed(index, :approve("高", "髙")) == []
 
   _ = index.apply(:approve("高", "髙"))
-  expect finds(index, "高橋花子") == "0 1v"
+  expect looked_up(index, "高橋花子") == "0 1v"
   expect index.search("高橋花子") == [Match { id: 1, name: "髙橋花子", is_exact: false }]
 }
 
@@ -150,8 +138,8 @@ test "a preview gives no warning when a pair links a character to a space" {
   _ = index.apply(:approve("ー", "一"))
   _ = index.apply(:approve("・", "\u{3000}"))
   change = Change.approve("ー", each("・", " "))
-  expect finds(index, "*一*") == "0" and index.preview(change).overlaps.is_empty()
+  expect looked_up(index, "*一*") == "0" and previewed(index, change) == []
 
   _ = index.apply(change)
-  expect finds(index, "*一*") == "0 1v"
+  expect looked_up(index, "*一*") == "0 1v"
 }

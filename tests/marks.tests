@@ -2,21 +2,11 @@
 
 import itaiji { Change, NameIndex, Overlap, Record, RecordId, Refusal }
 import random
-
-fn index_of(spellings: [Str], seed: u64 = 0) -> NameIndex {
-  var index = NameIndex.new(seed)
-  for name in spellings { _ = index.add(name) }
-  index
-}
-
-fn found(index: NameIndex, query: Str) -> List<Text> {
-  index.search(query)
-    .map(record => "{record.id} {if record.is_exact { "exact" } else { "variant" }}")
-}
+import ./helpers { index_of, searched }
 
 test "a kana with a spacing voicing mark can be previewed, approved and withdrawn" {
   var index = index_of(["ヤマダ", "ヤマタ゛"], seed: each(0, 1))
-  expect found(index, "ヤマダ") == ["0 exact"]
+  expect searched(index, "ヤマダ") == "0"
 
   preview = index.preview(:approve("ダ", "タ゛"))
   expect preview.effect == :rehashed(1)
@@ -25,11 +15,11 @@ test "a kana with a spacing voicing mark can be previewed, approved and withdraw
   ]
 
   expect index.apply(:approve("ダ", "タ゛")) == :rehashed(1)
-  expect found(index, "ヤマダ") == ["0 exact", "1 variant"]
-  expect found(index, "ヤマタ゛") == ["1 exact", "0 variant"]
+  expect searched(index, "ヤマダ") == "0 1v"
+  expect searched(index, "ヤマタ゛") == "1 0v"
 
   expect index.apply(:withdraw("ダ", "タ゛")) == :rehashed(1)
-  expect found(index, "ヤマダ") == ["0 exact"]
+  expect searched(index, "ヤマダ") == "0"
 }
 
 // The combining, spacing and half-width forms.
@@ -38,31 +28,31 @@ const voicing_marks: List<Text> = ["\u{3099}", "\u{309a}", "゛", "゜", "ﾞ", 
 test "approving a kana with any voicing mark joins that spelling and no other" {
   kana = each("は", "ゝ", "ハ", "ㇷ", "ﾊ", "\u{1b09e}")
   marks = voicing_marks + [""]
-  var index = index_of(marks.map(mark => "ア{kana}{mark}ラ")[..])
+  var index = index_of(marks.map(mark => "ア{kana}{mark}ラ"))
   at = each(0..marks.size)
   expect index.apply(:approve("バ", "{kana}{marks[at]}")) is :rehashed(_)
-  expect found(index, "アバラ") == ["{at} variant"]
+  expect searched(index, "アバラ") == "{at}v"
 }
 
 test "the two spacing marks differ from each other, and from no mark" {
   var index = index_of(["ハ゜ク", "パク", "ハク", "ハ゛ク"])
   _ = index.apply(:approve("ハ゜", "パ"))
-  expect found(index, "パク") == ["1 exact", "0 variant"]
-  expect found(index, "ハク") == ["2 exact"] and found(index, "ハ゛ク") == ["3 exact"]
+  expect searched(index, "パク") == "1 0v"
+  expect searched(index, "ハク") == "2" and searched(index, "ハ゛ク") == "3"
 }
 
 test "approving a plain kana doesn't reach one with a spacing mark" {
   var index = index_of(["カ゛", "カ"])
   _ = index.apply(:approve("カ", "ヵ"))
-  expect found(index, "ヵ") == ["1 variant"] and found(index, "ヵ゛") == []
+  expect searched(index, "ヵ") == "1v" and searched(index, "ヵ゛") == ""
 }
 
 test "a name with stray marks is kept, and its own spelling finds it" {
-  names = ["゛タ", "タ゛゛", "゛"]
+  names: List<Text> = ["゛タ", "タ゛゛", "゛"]
   var index = index_of(names)
   _ = index.apply(:approve("ダ", "タ゛"))
   for number, name in names {
-    expect index.name(RecordId(number)) == name and found(index, name) == ["{number} exact"]
+    expect index.name(RecordId(number)) == name and searched(index, name) == "{number}"
   }
 }
 
@@ -92,7 +82,7 @@ test "a clerk whose pair of marks is refused can approve the whole characters" {
   expect index.approved_pairs() == [("カ", "ｶ")]
 
   _ = index.apply(:approve("ｶﾞ", "カ\u{3099}"))
-  expect found(index, "ｶﾞ") == ["0 exact", "1 variant"]
+  expect searched(index, "ｶﾞ") == "0 1v"
 }
 
 test "a refusal is for the first side that's wrong, before anything about the pair" {
@@ -118,7 +108,7 @@ test "any other combining mark is a character of its own" {
   var index = index_of(["O\u{304}no"])
   expect_refusal(edit index, :approve("Ō", "O\u{304}"), :not_one_character("O\u{304}"))
   _ = index.apply(:approve("\u{304}", "\u{302}"))
-  expect found(index, "O\u{302}no") == ["0 variant"]
+  expect searched(index, "O\u{302}no") == "0v"
 }
 
 // Both ends of each range of selectors, and every voicing mark.
@@ -142,6 +132,6 @@ test "an approval that's accepted joins its two spellings, whatever comes before
     (before, first, second) = (random_side(edit rng), random_side(edit rng), random_side(edit rng))
     var index = index_of(["{before}{first}西", "{before}{second}西"], seed)
     _ = index.apply(:approve(first, second)) catch _ { continue }
-    expect found(index, "{before}{first}西") == ["0 exact", "1 variant"]
+    expect searched(index, "{before}{first}西") == "0 1v"
   }
 }

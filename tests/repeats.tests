@@ -1,7 +1,7 @@
 // Lookups that read 々 as the character that it repeats. The first six tests are the owner's cases.
 
 import itaiji { Change }
-import ./lookups { finds, index_of, summary }
+import ./helpers { index_of, looked_up, previewed, searched, summary }
 
 const sasakis: List<Text> = [
   "佐々木\u{3000}奈々",
@@ -12,18 +12,18 @@ const sasakis: List<Text> = [
 
 test "either spelling finds the other as a variant, and a search still tells them apart" {
   index = index_of(sasakis)
-  expect finds(index, "佐々木*") == "0 2 1v" and finds(index, "佐佐木*") == "1 0v 2v"
-  expect finds(index, "佐佐木奈々") == "0v 1v 2v" and finds(index, "佐木*") == "3"
+  expect looked_up(index, "佐々木*") == "0 2 1v" and looked_up(index, "佐佐木*") == "1 0v 2v"
+  expect looked_up(index, "佐佐木奈々") == "0v 1v 2v" and looked_up(index, "佐木*") == "3"
   expect index.lookup("佐佐木奈々", limit: 100).matches.map(found => found.name.text())
     == sasakis[..3]
-  expect index.search("佐佐木\u{3000}奈奈").map(found => found.id) == [1]
+  expect searched(index, "佐佐木\u{3000}奈奈") == "1"
 }
 
 test "a 々 that repeats nothing fits a written one" {
   index = index_of(sasakis)
-  expect finds(index, each("*々*", "?々木*", `佐\々木*`)) == "0 2"
-  expect finds(index, "?々木奈奈") == "2 0v" and finds(index, "?佐木*") == "1 0v 2v"
-  expect finds(index, "?????") == "0 1 2"
+  expect looked_up(index, each("*々*", "?々木*", `佐\々木*`)) == "0 2"
+  expect looked_up(index, "?々木奈奈") == "2 0v" and looked_up(index, "?佐木*") == "1 0v 2v"
+  expect looked_up(index, "?????") == "0 1 2"
 }
 
 test "a match that needs a copy is paged and counted as a variant" {
@@ -35,60 +35,58 @@ test "a match that needs a copy is paged and counted as a variant" {
 
 test "a copy fits whatever its character fits" {
   var index = index_of(["寿々子", "壽々子", "壽壽子", "寿壽子"])
-  expect finds(index, "寿寿子") == "0v"
+  expect looked_up(index, "寿寿子") == "0v"
 
-  overlaps = index.preview(:approve("寿", "壽")).overlaps
-  ids = overlaps.map(overlap => overlap.groups.map(group => group.map(record => Int(record.id))))
-  expect ids == [[[0], [1]], [[2], [3]]]
+  expect previewed(index, :approve("寿", "壽")) == ["0 | 1", "2 | 3"]
 
   _ = index.apply(:approve("寿", "壽"))
-  expect finds(index, "寿々子") == "0 1v 2v 3v"
+  expect looked_up(index, "寿々子") == "0 1v 2v 3v"
 
   _ = index.apply(:withdraw("寿", "壽"))
-  expect finds(index, "壽々子") == "1 2v"
+  expect looked_up(index, "壽々子") == "1 2v"
 }
 
 test "a copy has its character's mark, and a 々 with a mark is no copy" {
   index = index_of(["葛\u{e0100}々", "葛々", "葛々\u{fe00}"])
-  expect finds(index, "葛葛") == "1v" and finds(index, "葛々") == "1"
-  expect finds(index, "葛\u{e0100}葛\u{e0100}") == "0v"
+  expect looked_up(index, "葛葛") == "1v" and looked_up(index, "葛々") == "1"
+  expect looked_up(index, "葛\u{e0100}葛\u{e0100}") == "0v"
 }
 
 test "a 々 repeats past spaces and along a run, but not at the start" {
   index = index_of(["々木", "佐\u{3000}々木", "佐々々", "?々"])
-  expect finds(index, "々木") == "0" and finds(index, "木木") == ""
-  expect finds(index, "佐佐木") == "1v" and finds(index, "佐 々木") == "1"
-  expect finds(index, "佐佐佐") == "2v"
-  expect finds(index, `\?\?`) == "3v" and finds(index, `\?々`) == "3"
+  expect looked_up(index, "々木") == "0" and looked_up(index, "木木") == ""
+  expect looked_up(index, "佐佐木") == "1v" and looked_up(index, "佐 々木") == "1"
+  expect looked_up(index, "佐佐佐") == "2v"
+  expect looked_up(index, `\?\?`) == "3v" and looked_up(index, `\?々`) == "3"
 }
 
 test "a 々 doesn't repeat the end of the record before" {
-  expect finds(index_of(["佐木", "々木"]), "木*") == ""
+  expect looked_up(index_of(["佐木", "々木"]), "木*") == ""
 }
 
 test "a 々 that repeats still fits its own variants, which repeat nothing" {
   var index = index_of(["佐々木", "佐〻木", "佐佐木"])
   _ = index.apply(:approve("々", "〻"))
-  expect index.search("佐々木").map(found => found.id) == [0, 1]
+  expect searched(index, "佐々木") == "0 1v"
 
   end = each("木", "*")
-  expect finds(index, "佐々{end}") == "0 1v 2v"
-  expect finds(index, "佐〻{end}") == "1 0v" and finds(index, "佐佐{end}") == "2 0v"
+  expect looked_up(index, "佐々{end}") == "0 1v 2v"
+  expect looked_up(index, "佐〻{end}") == "1 0v" and looked_up(index, "佐佐{end}") == "2 0v"
 }
 
 test "a 々 repeats a variant of a space, and a lookup still finds all that a search does" {
   var index = index_of(["佐 々木", "佐・々木", "佐佐木", "佐木"])
   _ = index.apply(:approve("・", " "))
-  expect index.search("佐 々木").map(found => found.id) == [0, 1]
-  expect finds(index, "佐 々木") == "0 1v 2v" and finds(index, "佐・々木") == "1 0v 3v"
-  expect finds(index, "佐佐木") == "2 0v" and finds(index, "佐木") == "3 1v"
+  expect searched(index, "佐 々木") == "0 1v"
+  expect looked_up(index, "佐 々木") == "0 1v 2v" and looked_up(index, "佐・々木") == "1 0v 3v"
+  expect looked_up(index, "佐佐木") == "2 0v" and looked_up(index, "佐木") == "3 1v"
 }
 
 test "a 々 that's linked to a space may be skipped, and is still a copy" {
   var index = index_of(["佐々木", "佐 木", "佐佐木"])
   _ = index.apply(:approve("々", " "))
-  expect finds(index, "佐々木") == "0 1v 2v"
-  expect finds(index, "佐 木") == "1 0v" and finds(index, "佐佐木") == "2 0v"
+  expect looked_up(index, "佐々木") == "0 1v 2v"
+  expect looked_up(index, "佐 木") == "1 0v" and looked_up(index, "佐佐木") == "2 0v"
 }
 
 test "each way to double a character is found once, whichever form is commonest" {
@@ -98,7 +96,7 @@ test "each way to double a character is found once, whichever form is commonest"
   _ = index.apply(:approve("寿", "壽"))
   _ = index.apply(:approve("・", " "))
   expect index.remove(6)
-  expect finds(index, "寿々*") == "1 0v 2v 3v 4v 5v"
+  expect looked_up(index, "寿々*") == "1 0v 2v 3v 4v 5v"
 }
 
 test "a rare character before 々 is found each way, as pairs and records change" {
@@ -110,15 +108,15 @@ test "a rare character before 々 is found each way, as pairs and records change
     "山田\u{3000}寿壽子",
     "佐々木\u{3000}寿子",
   ])
-  expect finds(index, "*寿々子") == "1 2v"
+  expect looked_up(index, "*寿々子") == "1 2v"
 
   _ = index.apply(:approve("寿", "壽"))
-  expect finds(index, "*寿々子") == "1 2v 3v 4v"
+  expect looked_up(index, "*寿々子") == "1 2v 3v 4v"
   expect index.remove(2)
-  expect finds(index, "*寿々子") == "1 3v 4v"
+  expect looked_up(index, "*寿々子") == "1 3v 4v"
 
   _ = index.apply(:withdraw("寿", "壽"))
-  expect finds(index, "*寿々子") == "1"
+  expect looked_up(index, "*寿々子") == "1"
 }
 
 test "two different forms are a double, whether the pairs or the names came first" {
@@ -136,26 +134,26 @@ test "two different forms are a double, whether the pairs or the names came firs
   for name in names { _ = index.add(name) }
   for _ in 0..20 { _ = index.add("{commonest}斉") }
   for change in pairs[early..] { _ = index.apply(change) }
-  expect finds(index, "寿々*") == "0v 1v 2v 3v 5v" and finds(index, "*斉々") == "5v"
+  expect looked_up(index, "寿々*") == "0v 1v 2v 3v 5v" and looked_up(index, "*斉々") == "5v"
 
   _ = index.apply(:withdraw("寿", "壽"))
-  expect finds(index, "寿々*") == "" and finds(index, "壽々*") == "1v 3v"
-  expect finds(index, "*斉々") == "5v"
+  expect looked_up(index, "寿々*") == "" and looked_up(index, "壽々*") == "1v 3v"
+  expect looked_up(index, "*斉々") == "5v"
 
   _ = index.apply(:approve("寿", "夀"))
   expect index.remove(1)
-  expect finds(index, "寿々*") == "0v 2v 3v 5v"
+  expect looked_up(index, "寿々*") == "0v 2v 3v 5v"
 }
 
 test "a 々 that repeats counts as a written one, and no pair changes what it repeats" {
   var index = index_of(["奈々", "佐〻木", "佐・々木"])
   _ = index.apply(:approve("々", "〻"))
-  expect finds(index, "佐々木") == "1v"
+  expect looked_up(index, "佐々木") == "1v"
 
   _ = index.apply(:approve("・", "\u{3000}"))
-  expect finds(index, "佐々木") == "1v 2v"
-  expect finds(index, "佐佐木") == "" and finds(index, "佐木") == "2v"
+  expect looked_up(index, "佐々木") == "1v 2v"
+  expect looked_up(index, "佐佐木") == "" and looked_up(index, "佐木") == "2v"
 
   _ = index.apply(:approve("々", "佐"))
-  expect finds(index, "奈佐") == "0v"
+  expect looked_up(index, "奈佐") == "0v"
 }
