@@ -1,17 +1,17 @@
 // Runs lookups beside a plain version that tries every choice of what to skip, of which 々 to spell
 // out, and every length of each run. It keeps its names and pairs in the same model as searches do,
-// with other spellings.
+// with another alphabet.
 
-import itaiji { NameIndex, Place, RecordId }
+import itaiji { Place, RecordId }
 import random
-import ./model { Form, Model, Name }
+import ./both { Both }
+import ./model { Alphabet, Form, Model, Name }
 
-const spellings: List<Text> = [" ", "\u{3000}", "*", `\`, "・", "辺", "邉", "邉\u{e0100}", "々"]
+const alphabet: Alphabet = [" ", "\u{3000}", "*", `\`, "・", "辺", "邉", "邉\u{e0100}", "々"]
 const repeat_sign: Form = 8
 
 fn is_space(form: Form) -> Bool { form is 0 | 1 }
 fn needs_backslash(form: Form) -> Bool { form is 2 | 3 }
-fn spell(name: [Form]) -> Text { name.map(form => spellings[form]).join("") }
 
 type Piece = one | run | plain(Form) | escaped_sign
 
@@ -30,7 +30,7 @@ fn spell_pattern(pattern: [Piece]) -> Text {
       :one => text.add("?")
       :run => text.add("*")
       :escaped_sign => text.add(`\々`)
-      :plain(form) => text.add((if needs_backslash(form) { `\` } else { "" }) + spellings[form])
+      :plain(form) => text.add((if needs_backslash(form) { `\` } else { "" }) + alphabet[form])
     }
   }
 
@@ -86,7 +86,7 @@ fn kept_pieces(pattern: [Piece]) -> List<Piece> {
 }
 
 fn is_exact(pattern: [Piece], name: [Form]) -> Bool {
-  fits_as_it_is(Model {}, kept_pieces(pattern), kept_forms(name))
+  fits_as_it_is(Model { alphabet }, kept_pieces(pattern), kept_forms(name))
 }
 
 fn fits(model: Model, pattern: [Piece], name: [Form]) -> Bool {
@@ -108,10 +108,8 @@ fn places(model: Model, pattern: [Piece]) -> List<Place> {
 
 fn order(place: Place) -> (Bool, Int) { (not place.is_exact, Int(place.id)) }
 
-data Both { index: NameIndex, model: Model = Model {} }
-
 fn random_form(edit rng: random.Rng) -> Form {
-  if rng.below(8) == 0 { repeat_sign } else { Form(rng.below(spellings.size)) }
+  if rng.below(8) == 0 { repeat_sign } else { Form(rng.below(alphabet.size)) }
 }
 
 fn random_name(edit rng: random.Rng) -> Name {
@@ -130,41 +128,22 @@ fn random_pattern(edit rng: random.Rng) -> List<Piece> {
 // Pairs are withdrawn as often as they're approved, or every form would soon be linked to a space.
 fn Both.change(edit self, edit rng: random.Rng) {
   match rng.below(6) {
-    0 => {
-      id = RecordId(rng.below(20))
-      expect @index.remove(id) == (@model.names.swap_remove(id) is not none)
-    }
+    0 => @remove(RecordId(rng.below(20)))
     1 => @toggle(random_form(edit rng), random_form(edit rng))
-    2 => if rng.choice(@model.pairs.keys()) is some((first, second)) { @toggle(first, second) }
-    else => {
-      name = random_name(edit rng)
-      @model.names[@index.add(spell(name))] = name
-    }
+    2 => @withdraw_any(edit rng)
+    else => _ = @add(random_name(edit rng))
   }
 }
 
-fn Both.toggle(edit self, first: Form, second: Form) {
-  if first == second { return }
-  _ = @index.apply(
-    if @model.is_approved(first, second) {
-      :withdraw(spellings[first], spellings[second])
-    } else {
-      :approve(spellings[first], spellings[second])
-    }
-  )
-
-  @model.toggle(first, second)
-}
-
 test "after each step, a page from any place agrees with the plain version" (seed: u64) {
-  var both = Both { index: NameIndex.new(seed) }, rng = random.new(seed)
+  var both = Both.new(alphabet, seed), rng = random.new(seed)
   for _ in 0..50 {
     both.change(edit rng)
     pattern = random_pattern(edit rng)
     all = places(both.model, pattern)
     whole = both.index.lookup(spell_pattern(pattern), limit: 100)
     expect whole.matches.map(found => found.place()) == all and not whole.has_more
-    expect whole.matches.all(found => found.name == spell(both.model.names[found.id]))
+    expect whole.matches.all(found => found.name == both.model.spell(both.model.names[found.id]))
 
     after = Place { id: RecordId(rng.below(30)), is_exact: rng.below(2) == 0 }
     limit = rng.below(4)
@@ -178,17 +157,17 @@ test "after each step, a page from any place agrees with the plain version" (see
 }
 
 test "a pattern with no wildcard or backslash finds all that a search does" (seed: u64) {
-  var both = Both { index: NameIndex.new(seed) }, rng = random.new(seed)
+  var both = Both.new(alphabet, seed), rng = random.new(seed)
   for _ in 0..100 { both.change(edit rng) }
   for _, name in both.model.names {
     if name.any(needs_backslash) { continue }
-    ids = both.index.lookup(spell(name), limit: 100).matches.map(found => found.id)
-    expect both.index.search(spell(name)).all(found => ids.has(found.id))
+    ids = both.index.lookup(both.model.spell(name), limit: 100).matches.map(found => found.id)
+    expect both.index.search(both.model.spell(name)).all(found => ids.has(found.id))
   }
 }
 
 test "paging through changes shows nobody twice, and all who fitted throughout" (seed: u64) {
-  var both = Both { index: NameIndex.new(seed) }, rng = random.new(seed)
+  var both = Both.new(alphabet, seed), rng = random.new(seed)
   for _ in 0..60 { both.change(edit rng) }
   pattern = random_pattern(edit rng)
   var seen = Set<RecordId>(), always_fitted = both.model.names.keys()
@@ -210,17 +189,19 @@ test "paging through changes shows nobody twice, and all who fitted throughout" 
 }
 
 test "a doubled character is found either way, whatever is around it or approved" (seed: u64) {
-  var both = Both { index: NameIndex.new(seed) }, rng = random.new(seed)
+  var both = Both.new(alphabet, seed), rng = random.new(seed)
   for _ in 0..40 { both.change(edit rng) }
   (start, end, form) = (random_name(edit rng), random_name(edit rng), random_form(edit rng))
   if is_space(form) { return }
 
   names = [start + [form, form] + end, start + [form, repeat_sign] + end]
-  ids = names.map(name => both.index.add(spell(name)))
+  ids = names.map(name => both.add(name))
   for typed in names {
     page = both.index.lookup(spell_pattern(typed.map(next => Piece.plain(next))), limit: 100)
     for at, id in ids {
-      expect page.matches.count(found => found.id == id and found.name == spell(names[at])) == 1
+      expect page.matches.count(
+        found => found.id == id and found.name == both.model.spell(names[at])
+      ) == 1
     }
   }
 }

@@ -3,19 +3,22 @@
 
 import itaiji { Overlap, Record, RecordId }
 
-pub type Form = Int where 0 <= it < 9
+pub const form_count = 9
+
+pub type Form = Int where 0 <= it < form_count
 pub type Name = List<Form>
 
-// These take from one to seven bytes, and two are prefixes of others.
-pub const spellings: List<Text> = ["辺", "邊", "邉", "邉\u{e0100}", "𠮷", "a", "タ", "タ゛", "々"]
-
-pub fn spell(name: [Form]) -> Text { name.map(form => spellings[form]).join("") }
+// How each form is written. Each file of tests has its own, with the characters that matter to it.
+pub type Alphabet = List<Text> where it.size == form_count
 
 pub data Model {
+  alphabet: Alphabet,
   names: Map<RecordId, Name> = Map(),
   pairs: Set<(Form, Form)> = Set(),
   ever_added: List<Name> = [],
 }
+
+pub fn Model.spell(self, name: [Form]) -> Text { name.map(form => @alphabet[form]).join("") }
 
 pub fn Model.is_approved(self, first: Form, second: Form) -> Bool { @pairs.has((first, second)) }
 
@@ -28,7 +31,7 @@ pub fn Model.toggle(edit self, first: Form, second: Form) {
 
 pub fn Model.spelled_pairs(self) -> List<(Text, Text)> {
   spelled: List<(Text, Text)> =
-    @pairs.keys().map(((first, second)) => (spell([first]), spell([second])))
+    @pairs.keys().map(((first, second)) => (@spell([first]), @spell([second])))
   spelled.filter(((first, second)) => first < second).sorted()
 }
 
@@ -84,7 +87,7 @@ fn Model.groups(self, ids: [RecordId]) -> List<List<RecordId>> {
 }
 
 fn Model.records(self, ids: [RecordId]) -> List<Record> {
-  ids.map(id => Record { id, name: spell(@names[id]) })
+  ids.map(id => Record { id, name: @spell(@names[id]) })
 }
 
 // Lists the names that are equal in one model and not in the other.
