@@ -2,6 +2,16 @@
 
 import itaiji { Change, Match, NameIndex, Page }
 
+// Names with both forms of 高, and with each kind of space or none.
+pub const takahashis: List<Text> = [
+  "髙橋\u{3000}花子",
+  "高橋 花子",
+  "高橋花子",
+  "高橋\u{3000}太郎",
+  "大高\u{3000}花",
+  "髙橋\u{3000}一",
+]
+
 pub fn index_of(names: [Text], seed: u64 = 0) -> NameIndex {
   var index = NameIndex.new(seed)
   for name in names { _ = index.add(name) }

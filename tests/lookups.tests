@@ -1,16 +1,7 @@
-// The owner's cases for looking up a name by a pattern.
+// Which names a pattern fits, by its wildcards, spaces and backslashes.
 
-import itaiji { Change, Match, Place, TrailingBackslash }
-import ./helpers { ids_of, index_of, looked_up, previewed, searched, summary }
-
-const takahashis: List<Text> = [
-  "髙橋\u{3000}花子",
-  "高橋 花子",
-  "高橋花子",
-  "高橋\u{3000}太郎",
-  "大高\u{3000}花",
-  "髙橋\u{3000}一",
-]
+import itaiji { Match, TrailingBackslash }
+import ./helpers { index_of, looked_up, searched, summary, takahashis }
 
 test "a name is found by part of it, however it's spaced" {
   var index = index_of(takahashis)
@@ -76,41 +67,6 @@ test "a variant of a space may be skipped, or may count as a character" {
   expect looked_up(index, "アン＝リー") == "0v"
 }
 
-test "each page goes on from a place, and has the totals of the whole index" {
-  var index = index_of(takahashis)
-  _ = index.apply(:approve("高", "髙"))
-  expect summary(index.lookup("高橋*", limit: 0)) == "[] of 3 and 2, more"
-
-  first = index.lookup("高橋*", limit: 2)
-  second = index.lookup("高橋*", limit: 2, after: first.matches[1].place())
-  third = index.lookup("高橋*", limit: 2, after: second.matches[1].place())
-  expect summary(first) == "[1 2] of 3 and 2, more"
-  expect summary(second) == "[3 0v] of 3 and 2, more"
-  expect summary(third) == "[5v] of 3 and 2"
-
-  limit = each(5, 100, Int.max_value())
-  id: itaiji.RecordId = each(99, 0xffff_ffff)
-  expect summary(index.lookup("高橋*", limit)) == "[1 2 3 0v 5v] of 3 and 2"
-  expect summary(index.lookup("高橋*", limit, Place { id, is_exact: true })) == "[0v 5v] of 3 and 2"
-  expect summary(index.lookup("高橋*", limit, Place { id, is_exact: false })) == "[] of 3 and 2"
-}
-
-test "each page shows the index as it then is" {
-  var index = index_of(takahashis)
-  _ = index.apply(:approve("高", "髙"))
-  expect ids_of(index.lookup("高橋*", limit: 2).matches) == "1 2"
-
-  expect index.remove(2) and index.add("高橋\u{3000}学") == 6
-  expect summary(index.lookup("高橋*", 2, Place { id: 2, is_exact: true }))
-    == "[3 6] of 3 and 2, more"
-
-  expect index.remove(1)
-  expect summary(index.lookup("高橋*", 2, Place { id: 6, is_exact: true })) == "[0v 5v] of 2 and 2"
-
-  _ = index.apply(:withdraw("高", "髙"))
-  expect summary(index.lookup("高橋*", 2, Place { id: 0, is_exact: false })) == "[] of 2 and 0"
-}
-
 test "an empty pattern fits a name that has nothing but spaces" {
   index = index_of(["", "\u{3000} ", "林", " \u{3099}"])
   expect looked_up(index, "") == "0 1" and looked_up(index, "\u{3000}") == "0 1"
@@ -122,24 +78,4 @@ test "many runs in a pattern don't make a long name slow" {
   index = index_of(["田" + "山".repeat(2000)])
   expect looked_up(index, "*山".repeat(30) + "*田*") == ""
   expect looked_up(index, "田" + "*山".repeat(30)) == "0"
-}
-
-test "a preview speaks of whole-name searches, and not of names that lookups will join" {
-  var index = index_of(["高橋\u{3000}花子", "髙橋花子"])
-  expect looked_up(index, "高橋花子") == "0" and previewed(index, :approve("高", "髙")) == []
-
-  _ = index.apply(:approve("高", "髙"))
-  expect looked_up(index, "高橋花子") == "0 1v"
-  expect index.search("高橋花子") == [Match { id: 1, name: "髙橋花子", is_exact: false }]
-}
-
-test "a preview gives no warning when a pair links a character to a space" {
-  var index = index_of(["山田\u{3000}太一", "山田\u{3000}太"])
-  _ = index.apply(:approve("ー", "一"))
-  _ = index.apply(:approve("・", "\u{3000}"))
-  change = Change.approve("ー", each("・", " "))
-  expect looked_up(index, "*一*") == "0" and previewed(index, change) == []
-
-  _ = index.apply(change)
-  expect looked_up(index, "*一*") == "0 1v"
 }

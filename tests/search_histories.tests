@@ -1,4 +1,4 @@
-// Runs the index and the plain model through the same histories.
+// Runs searches beside the plain model and a fresh index, through many histories.
 
 import itaiji { Match, NameIndex, RecordId }
 import random
