@@ -59,3 +59,14 @@ test "two different forms are a double, whether the pairs or the names came firs
   expect index.remove(1)
   expect looked_up(index, "寿々*") == "0v 2v 3v 5v"
 }
+
+test "a kanji with and without a selector is a double only while they're paired" {
+  var index = index_of(["葛葛\u{e0100}", "葛\u{e0100}々", "葛々"])
+  expect looked_up(index, "葛々") == "2"
+
+  _ = index.apply(:approve("葛", "葛\u{e0100}"))
+  expect looked_up(index, "葛々") == "2 0v 1v"
+
+  _ = index.apply(:withdraw("葛", "葛\u{e0100}"))
+  expect looked_up(index, "葛々") == "2" and looked_up(index, "葛?") == "0 2"
+}

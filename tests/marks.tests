@@ -2,7 +2,7 @@
 
 import itaiji { Change, NameIndex, Overlap, Record, RecordId, Refusal }
 import random
-import ./helpers { index_of, searched }
+import ./helpers { index_of, looked_up, searched }
 
 test "a kana with a spacing voicing mark can be previewed, approved and withdrawn" {
   var index = index_of(["ヤマダ", "ヤマタ゛"], seed: each(0, 1))
@@ -134,4 +134,10 @@ test "an approval that's accepted joins its two spellings, whatever comes before
     _ = index.apply(:approve(first, second)) catch _ { continue }
     expect searched(index, "{before}{first}西") == "0 1v"
   }
+}
+
+test "a selector hides a name from its plain spelling, and a ? in the kanji's place finds it" {
+  index = index_of(["髙\u{e0100}橋"])
+  expect searched(index, "髙橋") == "" and looked_up(index, "髙橋") == ""
+  expect looked_up(index, "?橋") == "0"
 }

@@ -37,3 +37,10 @@ test "each page shows the index as it then is" {
   _ = index.apply(:withdraw("高", "髙"))
   expect summary(index.lookup("高橋*", 2, Place { id: 0, is_exact: false })) == "[] of 2 and 0"
 }
+
+test "an empty page says whether more follow its place" {
+  var index = index_of(["高橋", "髙橋"])
+  _ = index.apply(:approve("高", "髙"))
+  expect summary(index.lookup("高*", 0, Place { id: 0, is_exact: true })) == "[] of 1 and 1, more"
+  expect summary(index.lookup("高*", 0, Place { id: 1, is_exact: false })) == "[] of 1 and 1"
+}

@@ -64,3 +64,27 @@ test "a preview gives no warning when a pair links a character to a space" {
   _ = index.apply(change)
   expect looked_up(index, "*一*") == "0 1v"
 }
+
+test "a preview has a group for each way to write a character twice in two forms" {
+  var index = index_of(["髙髙", "高髙", "高高", "髙高", "高髙", "高田"])
+  expect index.preview(:approve("高", "髙")).effect == :rehashed(4)
+  expect previewed(index, :approve("高", "髙")) == ["0 | 1 4 | 2 | 3"]
+
+  _ = index.apply(:approve("高", "髙"))
+  expect searched(index, "高髙") == "1 4 0v 2v 3v"
+}
+
+test "a preview of a withdrawal shows nothing until it breaks the last link" {
+  var index = index_of(["渡辺", "渡邊", "渡邉"])
+  for (first, second) in [("辺", "邊"), ("邊", "邉"), ("邉", "辺")] {
+    _ = index.apply(:approve(first, second))
+  }
+
+  expect index.preview(:withdraw("辺", "邊")).effect == :still_equal
+  expect previewed(index, :withdraw("辺", "邊")) == []
+
+  _ = index.apply(:withdraw("辺", "邊"))
+  expect searched(index, "渡邊") == "1 0v 2v"
+  expect index.preview(:withdraw("邊", "邉")).effect == :rehashed(1)
+  expect previewed(index, :withdraw("邊", "邉")) == ["0 2 | 1"]
+}

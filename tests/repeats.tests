@@ -100,3 +100,9 @@ test "a 々 that repeats counts as a written one, and no pair changes what it re
   _ = index.apply(:approve("々", "佐"))
   expect looked_up(index, "奈佐") == "0v"
 }
+
+test "a 々 after one that repeats nothing needs a second written 々" {
+  index = index_of(["佐々々", "佐々", "佐佐佐", "々々", "佐佐々"])
+  expect looked_up(index, "*々々") == "0 3" and looked_up(index, "?々") == "1 3"
+  expect looked_up(index, "佐佐々") == "4 0v 2v"
+}

@@ -1,7 +1,7 @@
 // Searches for a whole name.
 
 import itaiji { Match }
-import ./helpers { index_of, searched }
+import ./helpers { index_of, looked_up, previewed, searched }
 
 test "a search finds whole names, in the order that they were added" {
   index = index_of(["高橋一", "高橋", "高橋一郎", "", "高橋一"])
@@ -42,4 +42,13 @@ test "variants can differ in how many bytes and code points they take" {
   expect searched(index, "{usual}田") == "0v"
   _ = index.apply(:withdraw(usual, variant))
   expect searched(index, "{usual}田") == ""
+}
+
+test "a search tells the two spaces apart until they're paired, and a lookup never does" {
+  var index = index_of(["山田\u{3000}太郎", "山田 太郎", "山田太郎"])
+  expect searched(index, "山田 太郎") == "1" and looked_up(index, "山田太郎") == "0 1 2"
+  expect previewed(index, :approve(" ", "\u{3000}")) == ["0 | 1"]
+
+  _ = index.apply(:approve(" ", "\u{3000}"))
+  expect searched(index, "山田 太郎") == "1 0v" and looked_up(index, "山田太郎") == "0 1 2"
 }
