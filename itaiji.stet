@@ -5,11 +5,12 @@ pub module
 must only panic explicitly
 must terminate
 
-part lookup, preview, src/overlaps, src/view, src/lemmas/lookup, src/lemmas/preview
+part lookup, preview, src/needs, src/overlaps, src/view
+part src/lemmas/needs, src/lemmas/lookup, src/lemmas/preview
 
 import ./src/characters { characters, characters_of }
 import ./src/counts
-import ./src/equivalences { Equivalences, Plan, Regrouping, Standard }
+import ./src/equivalences { Class, Equivalences, Plan, Regrouping, Standard }
 import ./src/fitting
 import ./src/hash_table { HashTable, Hashed }
 import ./src/letters { Letter, repeat_sign }

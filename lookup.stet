@@ -200,117 +200,3 @@ fn NameIndex.exact_and_variant_ids(self, pattern: Str) -> (List<RecordId>, List<
 
   (exact, variants)
 }
-
-// Returns some records in order, which include all that fit. A name has to meet every need of the
-// pattern, so only the records that meet the rarest have to be tried.
-fn NameIndex.worth_trying(self, tokens: [Token]) -> List<RecordId> {
-  claim are_rising(result) and result.all(id => @names.has(id))
-  claim every id: RecordId {
-    if @name(id) is some(name) and fitting.fits_name(@approved(), :with_repeats, tokens, name) {
-      result.has(id)
-    }
-  }
-
-  needs = @needs(tokens)
-  rarest = needs.min_by(need => @cost(need)) else return @names.ids()
-  ids = @containing_any(Set.of(rarest.any_of))
-  if rarest.or_two_of.is_empty() { ids } else { in_order(ids + @doubling(rarest.or_two_of)) }
-}
-
-// Returns the records that have two characters of a class, whether they're the same one or not.
-fn NameIndex.doubling(self, class: [Character]) -> List<RecordId> {
-  proved require class.size > 0 and is_class_of(@approved(), class, class[0])
-  claim result.all(id => @names.has(id))
-  claim every id: RecordId {
-    if @name(id) is some(name) and characters_of(name).count(form => class.has(form)) >= 2 {
-      result.has(id)
-    }
-  } by {
-    if @name(id) is some(stored) { two_are_alike_or_not(characters_of(stored), class) }
-  }
-
-  var ids = @mixtures.listed(@equivalences.standard(class[0]))
-  spec mixed = ids
-  for at, form in class {
-    invariant every id: RecordId {
-      if mixed.has(id) or class[..at].any(done => @occurrences.doubled(done).has(id)) {
-        ids.has(id)
-      }
-    }
-
-    ids.extend(@occurrences.doubled(form))
-  }
-
-  ids.retain(id => @names.has(id))
-  ids
-}
-
-// A name meets this if it has any of the first characters, or two of the others. Those are all of
-// one class, if there are any.
-data Need { any_of: List<Character>, or_two_of: List<Character> = [] }
-
-fn NameIndex.cost(self, need: Need) -> i128 {
-  singles = equivalences.total_cost(need.any_of, form => @occurrences.count(form))
-  first = need.or_two_of.first() else return singles
-  doubles = equivalences.total_cost(need.or_two_of, form => @occurrences.doubled(form).size)
-  singles + doubles + @mixtures.count(@equivalences.standard(first))
-}
-
-spec fn Need.is_met_by(self, name: [Character]) -> Bool {
-  name.any(form => @any_of.has(form)) or name.count(form => @or_two_of.has(form)) >= 2
-}
-
-spec fn Need.has_one_class(self, approved: Pairs) -> Bool {
-  first = @or_two_of.first() else return true
-  is_class_of(approved, @or_two_of, first)
-}
-
-// True if every name that fits meets the need.
-spec fn NameIndex.is_needed(self, need: Need, tokens: [Token]) -> Bool {
-  every name: Text {
-    if fitting.fits_name(@approved(), :with_repeats, tokens, name) {
-      need.is_met_by(characters_of(name))
-    }
-  }
-}
-
-// Each class is walked at most once with a 々 after it and once without, however often the pattern
-// has its forms.
-fn NameIndex.needs(self, tokens: [Token]) -> List<Need> {
-  claim every need in result { @is_needed(need, tokens) and need.has_one_class(@approved()) }
-
-  spaces = Spaces.of(@equivalences)
-  needs_copies = tokens.any(token => token is :ordinary(letter) and letter.is_copy())
-    and not spaces.has(@equivalences.standard(repeat_sign))
-  signs = if needs_copies { @equivalences.class_of(repeat_sign) } else { [] }
-  var needs = List<Need>(), seen = Set<(Standard, Bool)>()
-  for at, token in tokens {
-    invariant every done in needs { @is_needed(done, tokens) and done.has_one_class(@approved()) }
-
-    :ordinary(letter) = token else continue
-    if letter.is_copy() { continue }  // It's part of the need for the character that it repeats.
-    character = letter.written
-    form = @equivalences.standard(character)
-    is_doubled =
-      needs_copies and tokens.get(at + 1) == Token.ordinary(Letter(repeat_sign, character))
-    if spaces.has(form) or not seen.add((form, is_doubled)) { continue }
-    class = @equivalences.class_of(character)
-    prove every name: Text {
-      if fitting.fits_name(@approved(), :with_repeats, tokens, name) {
-        characters_of(name).any(used => class.has(used))
-          and (not is_doubled or is_doubled_in(characters_of(name), class, signs))
-      }
-    } by {
-      has_one_form(@approved(), tokens, name, character, class)
-      if is_doubled {
-        has_two_forms(@approved(), tokens, at, name, character, class, signs)
-      }
-    }
-
-    // `田々*` needn't try everyone who has one 田, and `寿々*` needn't try everyone who has a 々.
-    if is_doubled { needs.push(Need { any_of: signs, or_two_of: class }) }
-    needs.push(Need { any_of: class })
-  }
-
-  needs
-}

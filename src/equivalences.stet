@@ -13,6 +13,11 @@ import ./pairs { Pairs, is_same_pair }
 // when a class splits, either half can be the one that moves.
 pub type Standard = distinct u64
 
+// A standard form, and the characters that share it.
+pub data Class { standard: Standard, characters: List<Character> }
+
+pub spec fn Class.has(self, character: Character) -> Bool { @characters.has(character) }
+
 // Each text is one character that doesn't begin with a mark, and their order doesn't matter.
 pub type Change = approve(Text, Text) | withdraw(Text, Text)
 
@@ -300,12 +305,23 @@ fn Equivalences.is_approved(self, first: Character, second: Character) -> Bool {
   are_partners(@partners, first, second)
 }
 
-// Returns the character, and all that approved pairs link to it.
-pub fn Equivalences.class_of(self, character: Character) -> List<Character> {
-  claim result.first() == character
-  claim every other: Character { result.has(other) == @approved.links(character, other) }
+// True if the class has all the characters with its standard form, and no others.
+pub spec fn Equivalences.is_class(self, class: Class) -> Bool {
+  every character: Character {
+    class.has(character) == (@standard(character) == class.standard)
+  }
+}
 
-  @class_without_pair(character, none, @approved)
+// Returns the character, and all that approved pairs link to it.
+pub fn Equivalences.class_of(self, character: Character) -> Class {
+  claim result.characters.first() == character
+  claim every other: Character { result.has(other) == @approved.links(character, other) }
+  claim @is_class(result)
+
+  Class {
+    standard: @standard(character),
+    characters: @class_without_pair(character, none, @approved),
+  }
 }
 
 // Returns `start`, and then all that would be equal to it if its pair with `other`, if any, weren't

@@ -2,8 +2,8 @@
 // so can draw small indexes of every shape.
 
 import random
-import ./tests/both { Both }
-import ./tests/model { Alphabet, Form }
+import /tests/both { Both }
+import /tests/model { Alphabet, Form }
 
 const alphabet: Alphabet = [" ", "々", "寿", "壽", "佐", "木", "子", "凜", "凜\u{e0100}"]
 const space: Form = 0
