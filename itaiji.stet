@@ -10,17 +10,17 @@ part src/lemmas/needs, src/lemmas/lookup, src/lemmas/preview
 
 import ./src/characters { characters, characters_of }
 import ./src/counts
+import ./src/doubles { Doubles, has_double, has_mixed_double }
 import ./src/equivalences { Class, Equivalences, Plan, Regrouping, Standard }
 import ./src/fitting
 import ./src/hash_table { HashTable, Hashed }
 import ./src/letters { Letter, repeat_sign }
 import ./src/matcher { Matcher, Spaces }
-import ./src/mixtures { Mixtures, mixes }
 import ./src/names { Names, are_rising }
-import ./src/occurrences { Occurrences, has_twice }
+import ./src/occurrences { Occurrences }
 import ./src/pairs
 import ./src/patterns { Token }
-import ./src/standardized
+import ./src/standardized { Hasher }
 
 pub type RecordId = names.RecordId
 pub type Full = names.Full
@@ -44,7 +44,7 @@ pub type NameIndex {
   equivalences: Equivalences,
   table: HashTable,
   occurrences: Occurrences,
-  mixtures: Mixtures,
+  doubles: Doubles,
 }
   // The table has each record under the hash of its name by the current equivalences, and no
   // others.
@@ -64,26 +64,9 @@ pub type NameIndex {
       }
     }
   }
-  // The same goes for the characters that it has more than once.
-  claim every id: RecordId {
-    every character: Character {
-      is_doubled = @occurrences.doubled(character).has(id)
-      match @names.get(id) {
-        some(name) => is_doubled == has_twice(characters_of(name), character)
-        none => not is_doubled or Int(id) < @names.ids_used()
-      }
-    }
-  }
-  // It's listed under the standard forms that it mixes by the current equivalences, and no others.
-  claim every id: RecordId {
-    every form: Standard {
-      is_mixed = @mixtures.has(form, id)
-      match @names.get(id) {
-        some(name) => is_mixed == mixes(characters_of(name), form, @equivalences)
-        none => not is_mixed or Int(id) < @names.ids_used()
-      }
-    }
-  }
+  // The same goes for its doubles, by the current equivalences.
+  claim @doubles.has_right_plain(@names)
+  claim @doubles.has_right_mixed(@names, @equivalences)
 
 // The seed never changes a result. If the public can choose the names, pass a random one, so that
 // nobody can work out beforehand which names would collide and slow the index down.
@@ -97,7 +80,7 @@ pub fn NameIndex.new(seed: u64) -> NameIndex {
     equivalences: Equivalences.new(),
     table: HashTable.new(),
     occurrences: Occurrences.new(),
-    mixtures: Mixtures.new(),
+    doubles: Doubles.new(),
   }
 }
 
@@ -137,11 +120,11 @@ pub fn NameIndex.add(edit self, name: Str) -> RecordId fails Full {
   // The exception is for a count of records, which would have to pass 2^56.
   claim never panics except [counts.one_more]
 
-  digest = standardized.digest(name, @seed, character => @equivalences.standard(character))
   id = @names.add(name)
-  @table.insert(id, digest.hash)
-  @occurrences.add(id, name)
-  if digest.may_mix { @mixtures.add(id, name, @equivalences) }
+  hash = @doubles.list_mixed_and_hash(id, name, @equivalences, @seed)
+  @table.insert(id, hash)
+  repeated = @occurrences.add(id, name)
+  @doubles.list_plain(id, repeated)
   id
 }
 
@@ -243,7 +226,7 @@ pub fn NameIndex.apply(edit self, change: Change) -> Effect fails Refusal {
   claim if succeeds {
     count = if result is :rehashed(moved) { moved } else { 0 }
     Names.get.calls.size == count
-      and standardized.digest.calls.size == count
+      and Hasher.finish.calls.size == count
       and HashTable.insert.calls.size == count
   }
 
@@ -263,31 +246,38 @@ pub fn NameIndex.apply(edit self, change: Change) -> Effect fails Refusal {
     }
   }
 
-  if plan.regrouping is some(regrouping) { @mixtures.unlist(regrouping, @occurrences) }
-  @table.move_all(read_again(affected, @names, @equivalences, @seed, edit @mixtures))
+  if plan.regrouping is some(regrouping) { @doubles.unlist_mixed(regrouping, @occurrences) }
+  @table.move_all(read_again(affected, @names, @equivalences, @seed, edit @doubles))
   prove every id: RecordId {
-    every form: Standard {
+    every standard: Standard {
       if @names.get(id) is some(name) {
-        @mixtures.has(form, id) == mixes(characters_of(name), form, @equivalences)
+        @doubles.lists_mixed(standard, id)
+          == has_mixed_double(characters_of(name), standard, @equivalences)
       }
     }
   } by {
     if @names.get(id) is some(stored) {
-      mixtures.mixes_as_before(characters_of(stored), form, old @equivalences, @equivalences, plan)
+      doubles.a_change_keeps_other_doubles(
+        characters_of(stored),
+        standard,
+        old @equivalences,
+        @equivalences,
+        plan,
+      )
     }
   }
 
   if plan.regrouping is none { :still_equal } else { :rehashed(affected.size) }
 }
 
-// Returns each record's new hash, and lists it under the forms that it now mixes. This takes the
-// index's parts, since it's called while the table is out of date.
+// Returns each record's new hash, and lists it under the mixed doubles that it now has. This takes
+// the index's parts, since it's called while the table is out of date.
 fn read_again(
   ids: [RecordId],
   stored: Names,
   variants: Equivalences,
   seed: u64,
-  edit mixed: Mixtures,
+  edit listed: Doubles,
 ) -> List<Hashed> {
   claim result.size == ids.size
   claim every at, id in ids {
@@ -296,13 +286,13 @@ fn read_again(
       and result[at].hash == standardized.hash_of(variants.forms(name), seed)
   }
 
-  claim every form: Standard {
+  claim every standard: Standard {
     every id: RecordId {
-      mixed.has(form, id)
-        == ((old mixed).has(form, id)
+      listed.lists_mixed(standard, id)
+        == ((old listed).lists_mixed(standard, id)
           or (ids.has(id)
             and stored.get(id) is some(name)
-            and mixes(characters_of(name), form, variants)))
+            and has_mixed_double(characters_of(name), standard, variants)))
     }
   }
 
@@ -316,20 +306,19 @@ fn read_again(
         and record.hash == standardized.hash_of(variants.forms(name), seed)
     }
 
-    invariant every form: Standard {
+    invariant every standard: Standard {
       every done: RecordId {
-        mixed.has(form, done)
-          == ((old mixed).has(form, done)
+        listed.lists_mixed(standard, done)
+          == ((old listed).lists_mixed(standard, done)
             or (ids[..at].has(done)
               and stored.get(done) is some(name)
-              and mixes(characters_of(name), form, variants)))
+              and has_mixed_double(characters_of(name), standard, variants)))
       }
     }
 
     name = stored.get(id) else panic("every affected record has a name")
-    digest = standardized.digest(name, seed, character => variants.standard(character))
-    if digest.may_mix { mixed.add(id, name, variants) }
-    hashed.push(Hashed { id, hash: digest.hash })
+    hash = listed.list_mixed_and_hash(id, name, variants, seed)
+    hashed.push(Hashed { id, hash })
   }
 
   hashed

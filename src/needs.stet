@@ -10,8 +10,7 @@ type Need = single(Class) | double(class: Class, signs: List<Character>)
 spec fn Need.is_met_by(self, name: [Character]) -> Bool {
   match self {
     :single(class) => name.any(character => class.has(character))
-    :double(class, signs) => name.count(character => class.has(character)) >= 2
-      or name.any(character => signs.has(character))
+    :double(class, signs) => has_double(name, class) or name.any(character => signs.has(character))
   }
 }
 
@@ -43,7 +42,7 @@ fn NameIndex.worth_trying(self, tokens: [Token]) -> List<RecordId> {
   rarest = needs.min_by(need => @cost(need)) else return @names.ids()
   match rarest {
     :single(class) => @containing_any(Set.of(class.characters))
-    :double(class, signs) => in_order(@containing_any(Set.of(signs)) + @containing_two(class))
+    :double(class, signs) => in_order(@containing_any(Set.of(signs)) + @containing_double(class))
   }
 }
 
@@ -91,9 +90,7 @@ fn NameIndex.needs(self, tokens: [Token]) -> List<Need> {
 fn NameIndex.cost(self, need: Need) -> i128 {
   match need {
     :single(class) => @entry_count(class.characters)
-    :double(class, signs) => @entry_count(signs)
-      + equivalences.total_cost(class.characters, character => @occurrences.doubled(character).size)
-      + @mixtures.count(class.standard)
+    :double(class, signs) => @entry_count(signs) + @doubles.count(class)
   }
 }
 
@@ -101,33 +98,20 @@ fn NameIndex.entry_count(self, wanted: [Character]) -> i128 {
   equivalences.total_cost(wanted, character => @occurrences.count(character))
 }
 
-// Returns the records that have two characters of a class, in no order and perhaps more than once.
-fn NameIndex.containing_two(self, class: Class) -> List<RecordId> {
+// Returns the records that have a double of this class, in no order and perhaps more than once.
+fn NameIndex.containing_double(self, class: Class) -> List<RecordId> {
   proved require @equivalences.is_class(class)
   claim result.all(id => @names.has(id))
   claim every id: RecordId {
-    if @name(id) is some(name)
-        and characters_of(name).count(character => class.has(character)) >= 2 {
-      result.has(id)
-    }
+    if @name(id) is some(name) and has_double(characters_of(name), class) { result.has(id) }
   } by {
     if @name(id) is some(stored) {
-      two_are_alike_or_not(characters_of(stored), class.characters)
+      doubles.every_double_is_plain_or_mixed(characters_of(stored), class)
     }
   }
 
-  var ids = @mixtures.listed(class.standard)
-  spec mixed = ids
-  for at, character in class.characters {
-    invariant every id: RecordId {
-      if mixed.has(id) or class.characters[..at].any(done => @occurrences.doubled(done).has(id)) {
-        ids.has(id)
-      }
-    }
-
-    ids.extend(@occurrences.doubled(character))
-  }
-
+  // A removed record may still be listed.
+  var ids = @doubles.records(class)
   ids.retain(id => @names.has(id))
   ids
 }

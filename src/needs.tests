@@ -63,20 +63,26 @@ test "a lookup of a double tries no more records than have held a 々 or two for
   }
 }
 
-test "a record is listed under just the forms that it mixes, after any changes" (seed: u64) {
+test "a record is listed under just the doubles that it has, after any changes" (seed: u64) {
   var rng = random.new(seed), both = Both.new(alphabet, seed: 0)
   pool = random_pool(edit rng)
   for _ in 0..60 {
     both.change(pool, edit rng)
     form = Form(rng.below(alphabet.size))
     character = Character.parse(alphabet[form]) else panic("each spelling is one character")
-    listed = both.index.mixtures.listed(both.index.equivalences.standard(character))
-    class = both.model.equal_forms(form)
-    for number, name in both.model.ever_added {
-      (id, mixes) = (RecordId(number), class.count(used => name.has(used)) >= 2)
+    class = both.index.equivalences.class_of(character)
+    listed = both.index.doubles.records(class)
+    expect both.index.doubles.count(class) == listed.size
 
-      // A removed record may be left off, but no record is listed for a pair that's gone.
-      expect listed.has(id) == mixes or (mixes and both.index.name(id) is none)
+    forms = both.model.equal_forms(form)
+    for number, name in both.model.ever_added {
+      id = RecordId(number)
+      plain = forms.count(equal => name.count(used => used == equal) >= 2)
+      is_mixed = forms.count(equal => name.has(equal)) >= 2
+      times = listed.count(other => other == id)
+
+      // A removed record may be left off the mixed list, but none is on it for a pair that's gone.
+      expect times == plain + Int(is_mixed) or (times == plain and both.index.name(id) is none)
     }
   }
 }

@@ -19,12 +19,10 @@ data Chain { newest: Int, size: Size }
 
 const empty_chain = Chain { newest: no_block, size: 0 }
 
-// `owners` has each block's character, which shows that no two chains share a block. `doubles` has
-// the few records that contain a character more than once, oldest first.
+// `owners` has each block's character, which shows that no two chains share a block.
 pub type Occurrences {
   chains: Map<Character, Chain>,
   blocks: List<Block>,
-  doubles: Map<Character, List<RecordId>>,
   owners: ProofOnly<List<Character>>,
 }
   claim are_chained(@blocks, @owners)
@@ -72,32 +70,24 @@ spec fn listed_from(blocks: [Block], at: Int, size: Int) -> [RecordId] {
 
 pub fn Occurrences.new() -> Occurrences {
   claim every character: Character { result.listed(character).is_empty() }
-  claim every character: Character { result.doubled(character).is_empty() }
 
-  Occurrences { chains: Map(), blocks: [], doubles: Map(), owners: proof_only([]) }
+  Occurrences { chains: Map(), blocks: [], owners: proof_only([]) }
 }
 
-pub spec fn has_twice(name: [Character], character: Character) -> Bool {
-  name.count(next => next == character) >= 2
-}
-
-// Lists a new record once under each character of its name.
-pub fn Occurrences.add(edit self, id: RecordId, name: Str) {
-  proved require every character: Character {
-    not @listed(character).has(id) and not @doubled(character).has(id)
-  }
-
+// Lists a new record once under each character of its name. Returns the characters that it skipped
+// because the name had them already.
+pub fn Occurrences.add(edit self, id: RecordId, name: Str) -> List<Character> {
+  proved require every character: Character { not @listed(character).has(id) }
   claim every character: Character {
     earlier = (old self).listed(character)
     @listed(character) == if characters_of(name).has(character) { [id] + earlier } else { earlier }
   }
 
   claim every character: Character {
-    earlier = (old self).doubled(character)
-    @doubled(character)
-      == if has_twice(characters_of(name), character) { earlier + [id] } else { earlier }
+    result.has(character) == (characters_of(name).count(next => next == character) >= 2)
   }
 
+  var repeated = List<Character>()
   spec var done: List<Character> = []
   for character in characters(name) {
     invariant characters_of(name) == done + _rest.remaining()
@@ -107,17 +97,14 @@ pub fn Occurrences.add(edit self, id: RecordId, name: Str) {
     }
 
     invariant every other: Character {
-      earlier = (old self).doubled(other)
-      @doubled(other) == if has_twice(done, other) { earlier + [id] } else { earlier }
+      repeated.has(other) == (done.count(next => next == other) >= 2)
     }
 
-    if not @list_once(id, character) {
-      edit doubled = @doubles.get_or_insert(character, [])
-      if doubled.last() != id { doubled.push(id) }
-    }
-
+    if not @list_once(id, character) { repeated.push(character) }
     spec done = done + [character]
   }
+
+  repeated
 }
 
 // Returns false if the record was listed already.
@@ -176,11 +163,6 @@ pub fn Occurrences.count(self, character: Character) -> Size {
   claim result == @listed(character).size
 
   @chains.get(character)?.size else 0
-}
-
-// Returns the records that contain a character more than once.
-pub fn Occurrences.doubled(self, character: Character) -> [RecordId] {
-  @doubles.get(character) else []
 }
 
 // Returns the records that are listed under any of these characters, once for each.

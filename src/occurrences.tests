@@ -8,14 +8,14 @@ fn Occurrences.numbers(self, spelling: Str) -> List<Int> {
 
 test "a name that repeats a character is listed once" {
   var occurrences = Occurrences.new()
-  occurrences.add(0, "高橋高")
+  _ = occurrences.add(0, "高橋高")
   expect occurrences.numbers("高") == [0] and occurrences.numbers("髙") == []
 }
 
 test "a kanji with a selector is listed apart from the bare kanji" {
   var occurrences = Occurrences.new()
-  occurrences.add(0, "葛城")
-  occurrences.add(1, "葛\u{e0100}城")
+  _ = occurrences.add(0, "葛城")
+  _ = occurrences.add(1, "葛\u{e0100}城")
   expect occurrences.numbers("葛") == [0] and occurrences.numbers("葛\u{e0100}") == [1]
   expect occurrences.numbers("城") == [0, 1]
 }
@@ -24,20 +24,10 @@ test "chains stay whole and apart across the ends of blocks" {
   all = List.filled_by(each(0..60), number => number)
   var occurrences = Occurrences.new()
   for number in all {
-    occurrences.add(RecordId(number), if number % 2 == 0 { "高橋高" } else { "髙橋" })
+    _ = occurrences.add(RecordId(number), if number % 2 == 0 { "高橋高" } else { "髙橋" })
   }
 
   expect occurrences.numbers("橋") == all
   expect occurrences.numbers("高") == all.filter(number => number % 2 == 0)
   expect occurrences.numbers("髙") == all.filter(number => number % 2 == 1)
-}
-
-test "a record is doubled once under each character that it has more than once" {
-  var occurrences = Occurrences.new()
-  for number, name in ["佐木", "佐佐木", "佐々木", "佐木佐佐", "佐佐\u{e0100}"] {
-    occurrences.add(RecordId(number), name)
-  }
-
-  expect occurrences.doubled(Character.unmarked('佐')) == [1, 3]
-  expect occurrences.doubled(Character.unmarked('木')).is_empty()
 }

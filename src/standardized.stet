@@ -6,89 +6,42 @@ import ./equivalences { Standard }
 
 // Names with the same standard forms have the same hash, since it depends on nothing else of
 // theirs.
-pub spec fn hash_of(forms: [Standard], seed: u64) -> u32 { u32(mixed(forms, seed) >> 32) }
+pub spec fn hash_of(forms: [Standard], seed: u64) -> u32 { u32(state_after(forms, seed) >> 32) }
 
-spec fn mixed(forms: [Standard], seed: u64) -> u64 {
+spec fn state_after(forms: [Standard], seed: u64) -> u64 {
   first = forms.first() else return seed
-  mixed(forms[1..], mix(seed, first))
+  state_after(forms[1..], next_state(seed, first))
 }
 
-// Each character is mixed in fully, so which names collide depends on the seed.
-fn mix(state: u64, form: Standard) -> u64 {
+// Each character scrambles the whole state, so which names collide depends on the seed.
+fn next_state(state: u64, form: Standard) -> u64 {
   splitmix.mix((state +% splitmix.increment) ^ u64(form))
 }
 
+// Works out a hash one standard form at a time.
+pub type Hasher { state: u64 }
+
+// The hash that it would finish with, if it were given these too.
+pub spec fn Hasher.hash_after(self, forms: [Standard]) -> u32 { hash_of(forms, @state) }
+
+pub fn Hasher.new(seed: u64) -> Hasher { Hasher { state: seed } }
+pub fn Hasher.add(edit self, form: Standard) { @state = next_state(@state, form) }
+pub fn Hasher.finish(self) -> u32 { u32(@state >> 32) }
+
 pub fn hash(name: Str, seed: u64, standard: fn(Character) -> Standard) -> u32 {
-  claim result == hash_of(characters_of(name).map(standard), seed)
+  spec whole = hash_of(characters_of(name).map(standard), seed)
 
-  digest(name, seed, standard).hash
-}
+  claim result == whole
 
-// `may_mix` is true of every name that has two different characters with one standard form, and of
-// few others. It's worked out beside the hash, since reading each name again would slow the index.
-pub data Digest { hash: u32, may_mix: Bool }
-
-pub spec fn mixes_nothing(name: [Character], standard: fn(Character) -> Standard) -> Bool {
-  every first in name {
-    every second in name { first == second or standard(first) != standard(second) }
-  }
-}
-
-pub fn digest(name: Str, seed: u64, standard: fn(Character) -> Standard) -> Digest {
-  claim result.hash == hash_of(characters_of(name).map(standard), seed)
-  claim result.may_mix or mixes_nothing(characters_of(name), standard)
-
-  var state = seed, sieve = Sieve {}
-  spec var done: List<Character> = []
+  var hasher = Hasher.new(seed)
   for character in characters(name) {
-    invariant characters_of(name) == done + _rest.remaining()
-    invariant every next in done { sieve.has(next, standard(next)) }
-    invariant sieve.may_mix() or mixes_nothing(done, standard)
-    invariant mixed(_rest.remaining().map(standard), state)
-      == mixed(characters_of(name).map(standard), seed)
+    invariant hasher.hash_after(_rest.remaining().map(standard)) == whole
 
-    form = standard(character)
-    state = mix(state, form)
-    sieve.add(character, form)
-    spec done = done + [character]
+    hasher.add(standard(character))
   }
 
-  Digest { hash: u32(state >> 32), may_mix: sieve.may_mix() }
+  hasher.finish()
 }
-
-// Each mask is a rough set of standard forms. Two different characters can't both have their own
-// code as their form, so a form that's mixed is seen twice, and is `adopted` by one of them.
-data Sieve { seen: u64 = 0, twice: u64 = 0, adopted: u64 = 0 }
-
-// With 64, the form that the first withdrawal makes would share a bit with U+3000, which most names
-// have.
-fn bit_for(form: Standard) -> u64 { u64(1) << (u64(form) % 61) }
-
-spec fn Sieve.has(self, character: Character, form: Standard) -> Bool {
-  (@seen & bit_for(form)) != 0
-    and (form == Standard(character.code) or (@adopted & bit_for(form)) != 0)
-}
-
-fn Sieve.add(edit self, character: Character, form: Standard) {
-  claim @has(character, form)
-  claim every other: Character {
-    every its_form: Standard {
-      if (old self).has(other, its_form) { @has(other, its_form) }
-    }
-  }
-
-  claim if (old self).may_mix() { @may_mix() }
-  claim every other: Character {
-    if other != character and (old self).has(other, form) { @may_mix() }
-  }
-
-  bit = bit_for(form)
-  @twice |= @seen & bit
-  @seen |= bit
-  if form != Standard(character.code) { @adopted |= bit }
-}
-
-fn Sieve.may_mix(self) -> Bool { (@twice & @adopted) != 0 }
 
 pub fn are_equal(first: Str, second: Str, standard: fn(Character) -> Standard) -> Bool {
   spec are_same = characters_of(first).map(standard) == characters_of(second).map(standard)

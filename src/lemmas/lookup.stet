@@ -21,12 +21,3 @@ proof fn chooses_the_same(
     (first, second) => first < second,
   )
 }
-
-proof fn two_are_alike_or_not(name: [Character], class: [Character]) {
-  claim if name.count(form => class.has(form)) >= 2 {
-    any first in name {
-      class.has(first)
-        and (has_twice(name, first) or any second in name { class.has(second) and second != first })
-    }
-  }
-}
