@@ -237,17 +237,31 @@ pub fn NameIndex.apply(edit self, change: Change) -> Effect fails Refusal {
   }
 
   plan = @plan(change)
+  regrouping = plan.regrouping else {
+    @equivalences.apply(plan)
+    return :still_equal
+  }
+
+  // The plan finds the regrouped characters without this pair, and they're still linked with it.
   proof pairs.more_pairs_link_more(@approved().setting(plan.first, plan.second, false), @approved())
-  affected = if plan.regrouping is some(regrouping) { @affected_by(regrouping) } else { [] }
+  affected = @affected_by(regrouping)
+
+  // The equivalences change first, since the new hashes and doubles come from them. The old doubles
+  // go before the new ones are listed, or a record would lose one that it has both before and
+  // after.
   @equivalences.apply(plan)
+  @doubles.unlist_mixed(regrouping, @occurrences)
+  rehashed = rehash_and_relist(affected, @names, @equivalences, @seed, edit @doubles)
+  @table.move_all(rehashed)
+
+  // Every other record keeps its standard forms, so it's still under the right hash.
   prove every id: RecordId {
     if @names.get(id) is some(name) and not affected.has(id) {
       @equivalences.forms(name) == (old @equivalences).forms(name)
     }
   }
 
-  if plan.regrouping is some(regrouping) { @doubles.unlist_mixed(regrouping, @occurrences) }
-  @table.move_all(read_again(affected, @names, @equivalences, @seed, edit @doubles))
+  // Each double that the change could make or break has been listed or unlisted.
   prove every id: RecordId {
     every standard: Standard {
       if @names.get(id) is some(name) {
@@ -267,12 +281,12 @@ pub fn NameIndex.apply(edit self, change: Change) -> Effect fails Refusal {
     }
   }
 
-  if plan.regrouping is none { :still_equal } else { :rehashed(affected.size) }
+  :rehashed(affected.size)
 }
 
 // Returns each record's new hash, and lists it under the mixed doubles that it now has. This takes
 // the index's parts, since it's called while the table is out of date.
-fn read_again(
+fn rehash_and_relist(
   ids: [RecordId],
   stored: Names,
   variants: Equivalences,
@@ -351,7 +365,7 @@ spec fn NameIndex.is_affected(self, id: RecordId, regrouping: Regrouping) -> Boo
 // Returns the records that contain any of the regrouped characters, once each and in order.
 fn NameIndex.affected_by(self, regrouping: Regrouping) -> List<RecordId> {
   claim every id: RecordId { result.has(id) == @is_affected(id, regrouping) }
-  claim result.all_distinct(id => id)
+  claim are_rising(result)
 
   @containing_any(regrouping.characters)
 }
@@ -375,7 +389,7 @@ fn NameIndex.containing_any(self, wanted: Set<Character>) -> List<RecordId> {
 // Sorts the ids, and drops any repeats.
 fn in_order(take ids: List<RecordId>) -> List<RecordId> {
   claim every id: RecordId { result.has(id) == ids.has(id) }
-  claim result.strictly_sorted((first, second) => first < second)
+  claim are_rising(result)
 
   ids.sort_by_int(id => Int(id))
   ids.dedup()

@@ -115,8 +115,8 @@ pub fn NameIndex.lookup(self, pattern: Str, limit: Limit, after: Place? = none) 
     if result.has_more { result.matches.size == limit } else { result.matches.size <= limit }
   }
 
-  (exact, variants) = @exact_and_variant_ids(pattern)
-  places = places_after(after, exact, variants)
+  (exact_ids, variant_ids) = @exact_and_variant_ids(pattern)
+  places = places_after(after, exact_ids, variant_ids)
   prove every place: Place {
     places.has(place) == (@has_match_at(place, pattern) and place.is_after(after))
   }
@@ -126,8 +126,8 @@ pub fn NameIndex.lookup(self, pattern: Str, limit: Limit, after: Place? = none) 
   prove every at, found in matches { found.place() == places[at] }
   page = Page {
     matches,
-    exact_total: exact.size,
-    variant_total: variants.size,
+    exact_total: exact_ids.size,
+    variant_total: variant_ids.size,
     has_more: places.size > limit,
   }
 
@@ -139,17 +139,18 @@ fn NameIndex.match_at(self, place: Place) -> Match {
   Match { id: place.id, name: @filed_name(place.id), is_exact: place.is_exact }
 }
 
-fn places_after(after: Place?, exact: [RecordId], variants: [RecordId]) -> List<Place> {
-  proved require are_rising(exact) and are_rising(variants)
+fn places_after(after: Place?, exact_ids: [RecordId], variant_ids: [RecordId]) -> List<Place> {
+  proved require are_rising(exact_ids) and are_rising(variant_ids)
   claim every place: Place {
     result.has(place)
-      == (place.is_after(after) and (if place.is_exact { exact } else { variants }).has(place.id))
+      == (place.is_after(after)
+        and (if place.is_exact { exact_ids } else { variant_ids }).has(place.id))
   }
 
   claim result.strictly_sorted((first, second) => second.is_after(first))
 
-  var places = exact.map(id => Place { id, is_exact: true })
-    + variants.map(id => Place { id, is_exact: false })
+  var places = exact_ids.map(id => Place { id, is_exact: true })
+    + variant_ids.map(id => Place { id, is_exact: false })
 
   prove places.strictly_sorted((first, second) => second.is_after(first))
   places.retain(place => place.is_after(after))
@@ -169,7 +170,7 @@ fn NameIndex.exact_and_variant_ids(self, pattern: Str) -> (List<RecordId>, List<
   no_pairs = Equivalences.new()
   var with_pairs = Matcher.new(tokens, @equivalences, :with_repeats)
   var without_pairs = Matcher.new(tokens, no_pairs, :as_written)
-  var exact = List<RecordId>(), variants = List<RecordId>()
+  var exact_ids = List<RecordId>(), variant_ids = List<RecordId>()
   ids = @worth_trying(tokens)
   for at, id in ids {
     invariant every name: Text {
@@ -180,16 +181,16 @@ fn NameIndex.exact_and_variant_ids(self, pattern: Str) -> (List<RecordId>, List<
       without_pairs.accepts(name) == fitting.fits_name(Pairs.empty(), :as_written, tokens, name)
     }
 
-    invariant exact
+    invariant exact_ids
       == ids[..at].filter(done => @has_match_at(Place { id: done, is_exact: true }, pattern))
-    invariant variants
+    invariant variant_ids
       == ids[..at].filter(done => @has_match_at(Place { id: done, is_exact: false }, pattern))
 
     name = @filed_name(id)
     prove with_pairs.accepts(name) == @fits(@approved(), id, pattern)
     prove without_pairs.accepts(name) == @fits_exactly(id, pattern)
     if not with_pairs.fits(name) { continue }
-    if without_pairs.fits(name) { exact.push(id) } else { variants.push(id) }
+    if without_pairs.fits(name) { exact_ids.push(id) } else { variant_ids.push(id) }
   }
 
   proof {
@@ -198,5 +199,5 @@ fn NameIndex.exact_and_variant_ids(self, pattern: Str) -> (List<RecordId>, List<
     chooses_the_same(ids, all_ids, id => @has_match_at(Place { id, is_exact: false }, pattern))
   }
 
-  (exact, variants)
+  (exact_ids, variant_ids)
 }
