@@ -123,8 +123,7 @@ pub fn NameIndex.add(edit self, name: Str) -> RecordId fails Full {
   id = @names.add(name)
   hash = @doubles.list_mixed_and_hash(id, name, @equivalences, @seed)
   @table.insert(id, hash)
-  repeated = @occurrences.add(id, name)
-  @doubles.list_plain(id, repeated)
+  @doubles.list_plain_and_occurrences(id, name, edit @occurrences)
   id
 }
 

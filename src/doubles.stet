@@ -111,28 +111,55 @@ pub fn Doubles.count(self, class: Class) -> i128 {
     + (@mixed.get(class.standard)?.size else 0)
 }
 
-// Lists a new record once under each character that its name repeats, however often that's given.
-pub fn Doubles.list_plain(edit self, id: RecordId, repeated: [Character]) {
-  proved require every character: Character { not @plain_under(character).has(id) }
-  claim every character: Character {
-    earlier = (old self).plain_under(character)
-    @plain_under(character) == if repeated.has(character) { earlier + [id] } else { earlier }
+// Lists a new record under its plain doubles, and in `occurrences` once under each of its
+// characters. Doing the second shows which characters come twice, at no extra cost.
+pub fn Doubles.list_plain_and_occurrences(
+  edit self,
+  id: RecordId,
+  name: Str,
+  edit occurrences: Occurrences,
+) {
+  proved require every character: Character {
+    not occurrences.listed(character).has(id) and not @plain_under(character).has(id)
   }
 
-  for at, character in repeated {
+  claim every character: Character {
+    earlier = (old occurrences).listed(character)
+    occurrences.listed(character)
+      == if characters_of(name).has(character) { [id] + earlier } else { earlier }
+  }
+
+  claim every character: Character {
+    earlier = (old self).plain_under(character)
+    @plain_under(character)
+      == if has_plain_double(characters_of(name), character) { earlier + [id] } else { earlier }
+  }
+
+  spec var done: List<Character> = []
+  for character in characters(name) {
+    invariant characters_of(name) == done + _rest.remaining()
     invariant every other: Character {
-      earlier = (old self).plain_under(other)
-      @plain_under(other) == if repeated[..at].has(other) { earlier + [id] } else { earlier }
+      earlier = (old occurrences).listed(other)
+      occurrences.listed(other) == if done.has(other) { [id] + earlier } else { earlier }
     }
 
-    edit ids = @plain.get_or_insert(character, [])
-    if ids.last() != id { ids.push(id) }
+    invariant every other: Character {
+      earlier = (old self).plain_under(other)
+      @plain_under(other) == if has_plain_double(done, other) { earlier + [id] } else { earlier }
+    }
+
+    if not occurrences.list_once(id, character) {
+      edit ids = @plain.get_or_insert(character, [])
+      if ids.last() != id { ids.push(id) }
+    }
+
+    spec done = done + [character]
   }
 }
 
 // Lists a record under its mixed doubles, and returns its name's hash. Both are due whenever a
 // record is added or moves, and reading each name once for each would slow the index.
-pub fn Doubles.list_mixed_and_hash(
+pub inline fn Doubles.list_mixed_and_hash(
   edit self,
   id: RecordId,
   name: Str,

@@ -1,8 +1,7 @@
 test "a record is listed once under each of its plain doubles" {
   var table = Occurrences.new(), listed = Doubles.new()
   for number, name in ["佐木", "佐佐木", "佐々木", "佐木佐佐", "佐佐\u{e0100}"] {
-    repeated = table.add(RecordId(number), name)
-    listed.list_plain(RecordId(number), repeated)
+    listed.list_plain_and_occurrences(RecordId(number), name, edit table)
   }
 
   no_pairs = Equivalences.new()

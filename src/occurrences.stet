@@ -74,41 +74,8 @@ pub fn Occurrences.new() -> Occurrences {
   Occurrences { chains: Map(), blocks: [], owners: proof_only([]) }
 }
 
-// Lists a new record once under each character of its name. Returns the characters that it skipped
-// because the name had them already.
-pub fn Occurrences.add(edit self, id: RecordId, name: Str) -> List<Character> {
-  proved require every character: Character { not @listed(character).has(id) }
-  claim every character: Character {
-    earlier = (old self).listed(character)
-    @listed(character) == if characters_of(name).has(character) { [id] + earlier } else { earlier }
-  }
-
-  claim every character: Character {
-    result.has(character) == (characters_of(name).count(next => next == character) >= 2)
-  }
-
-  var repeated = List<Character>()
-  spec var done: List<Character> = []
-  for character in characters(name) {
-    invariant characters_of(name) == done + _rest.remaining()
-    invariant every other: Character {
-      earlier = (old self).listed(other)
-      @listed(other) == if done.has(other) { [id] + earlier } else { earlier }
-    }
-
-    invariant every other: Character {
-      repeated.has(other) == (done.count(next => next == other) >= 2)
-    }
-
-    if not @list_once(id, character) { repeated.push(character) }
-    spec done = done + [character]
-  }
-
-  repeated
-}
-
-// Returns false if the record was listed already.
-fn Occurrences.list_once(edit self, id: RecordId, character: Character) -> Bool {
+// Lists the newest record under a character, or returns false if it's there already.
+pub fn Occurrences.list_once(edit self, id: RecordId, character: Character) -> Bool {
   spec earlier = (old self).listed(character)
 
   claim result == (earlier.first() != id)
