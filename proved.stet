@@ -6,7 +6,7 @@ import ./itaiji {
   Change, Character, Match, NameIndex, Page, Pairs, Place, RecordId, is_listed_before,
 }
 import ./src/characters { characters_of }
-import ./src/fitting { without_spaces }
+import ./src/fitting { kept_characters }
 import ./src/letters { Letter, Reading }
 import ./src/pairs
 import ./src/patterns { Token }
@@ -175,7 +175,7 @@ pub proof fn finds_all_that_a_search_does(index: NameIndex, id: RecordId, query:
   require fitting.is_plain(characters_of(query))
   claim if index.search(query).any(found => found.id == id) { is_looked_up(index, id, query) }
 
-  fitting.reads_a_plain_pattern(without_spaces(characters_of(query)), none)
+  fitting.reads_a_plain_pattern(kept_characters(query), none)
   if index.name(id) is some(name) and index.is_match(id, query) {
     fitting.fits_an_equal_name(
       index.approved(),
@@ -186,8 +186,6 @@ pub proof fn finds_all_that_a_search_does(index: NameIndex, id: RecordId, query:
     )
   }
 }
-
-pub spec fn kept_characters(text: Str) -> [Character] { without_spaces(characters_of(text)) }
 
 // Says what an exact match is, with no mention of 々 or of pairs. Neither text has any spaces.
 pub spec fn is_spelled_by(name: [Character], pattern: [Character]) -> Bool {

@@ -12,6 +12,9 @@ pub spec fn without_spaces(text: [Character]) -> [Character] {
   text.filter(character => character.code is not (0x20 | 0x3000))
 }
 
+// The characters of a name or a pattern that a lookup goes by.
+pub spec fn kept_characters(text: Str) -> [Character] { without_spaces(characters_of(text)) }
+
 pub spec fn is_backslash(character: Character) -> Bool { character.code == 0x5c }
 pub spec fn is_question_mark(character: Character) -> Bool { character.code is 0x3f | 0xff1f }
 pub spec fn is_asterisk(character: Character) -> Bool { character.code is 0x2a | 0xff0a }
@@ -30,9 +33,7 @@ pub spec fn letter_for(written: Character, before: Character?) -> Letter {
 }
 
 // Returns none if a backslash has no character after it.
-pub spec fn tokens_of(pattern: Str) -> [Token]? {
-  tokens_from(without_spaces(characters_of(pattern)), none)
-}
+pub spec fn tokens_of(pattern: Str) -> [Token]? { tokens_from(kept_characters(pattern), none) }
 
 pub spec fn tokens_from(pattern: [Character], before: Character?) -> [Token]? {
   decreases pattern.size
@@ -49,9 +50,7 @@ pub spec fn tokens_from(pattern: [Character], before: Character?) -> [Token]? {
   [Token.ordinary(letter)] + try tokens_from(pattern[1..], letter.meant)
 }
 
-pub spec fn letters_of(name: Str) -> [Letter] {
-  letters_from(without_spaces(characters_of(name)), none)
-}
+pub spec fn letters_of(name: Str) -> [Letter] { letters_from(kept_characters(name), none) }
 
 pub spec fn letters_from(name: [Character], before: Character?) -> [Letter] {
   decreases name.size

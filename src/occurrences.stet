@@ -154,7 +154,7 @@ pub fn Occurrences.under_any(self, wanted: Set<Character>) -> List<RecordId> {
 }
 
 // Appends the records that are listed under a character, newest first.
-pub fn Occurrences.append_to(self, edit ids: List<RecordId>, character: Character) {
+fn Occurrences.append_to(self, edit ids: List<RecordId>, character: Character) {
   spec all = old ids + @listed(character)
 
   claim ids == all

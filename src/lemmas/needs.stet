@@ -24,7 +24,7 @@ proof fn a_character_needs_its_class(
     }
   } by {
     fitting.needs_each_character(approved, tokens, fitting.letters_of(name), character)
-    fitting.letters_come_from_the_name(fitting.without_spaces(characters_of(name)), none)
+    fitting.letters_come_from_the_name(fitting.kept_characters(name), none)
   }
 }
 
@@ -55,7 +55,7 @@ proof fn a_copy_needs_a_double(
     }
   } by {
     if not characters_of(name).any(used => signs.has(used)) {
-      kept = fitting.without_spaces(characters_of(name))
+      kept = fitting.kept_characters(name)
       pairs.links_itself(approved, repeat_sign)
       fitting.needs_each_copy(approved, tokens, kept, none, character, repeat_sign)
       prove tokens.count(token => fitting.stands_for(token, character)) >= 2
