@@ -74,12 +74,14 @@ fn NameIndex.needs(self, tokens: [Token]) -> List<Need> {
     // Either need may be the rarer. `田々*` needn't try everyone who has one 田, and `寿々*`
     // needn't try everyone who has a 々.
     if needs_two {
-      proof a_copy_needs_a_double(self, tokens, at, character, class, signs)
-      needs.push(:double(class, signs))
+      double = Need.double(class, signs)
+      proof a_copy_needs_a_double(@approved(), tokens, at, character, double)
+      needs.push(double)
     }
 
-    proof a_character_needs_its_class(self, tokens, character, class)
-    needs.push(:single(class))
+    single = Need.single(class)
+    proof a_character_needs_its_class(@approved(), tokens, character, single)
+    needs.push(single)
   }
 
   needs

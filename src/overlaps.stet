@@ -97,6 +97,11 @@ fn NameIndex.candidates(self, run: [Hashed]) -> List<RecordId> {
     ids.push(id)
   }
 
+  // Without this step, the proof is too long a search for a program that imports the package.
+  prove every id: RecordId {
+    if ids.has(id) { @names.has(id) }
+  }
+
   in_order(ids)
 }
 
